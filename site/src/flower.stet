@@ -1,0 +1,59 @@
+// A bundle of rods, which shows the same flower wherever it's sliced.
+import ./color { Color }
+import ./geometry { Repeats, Spot, wedge }
+import ./rod { Rod }
+
+// With more than this, tracing an orbit could no longer keep up with a drag.
+pub const most_rods = 40
+
+pub data Layer { key id: Int, rod: Rod }
+
+// The layers run from back to front, and the ground is the glass that fills the gaps between them.
+pub type Flower { pub repeats: Repeats, pub ground: Color, pub readonly layers: List<Layer> }
+  claim @layers.size <= most_rods
+  claim every i in 0..@layers.size {
+    every j in 0..i { @layers[j].id != @layers[i].id }
+  }
+
+pub fn Flower.new(repeats: Repeats, ground: Color, rods: [Rod] = []) -> Flower {
+  var flower = Flower { repeats, ground, layers: [] }
+  for rod in rods { _ = flower.add(rod) }
+  flower
+}
+
+// Puts a rod in front of the others and returns its id, or none if the bundle is full.
+pub fn Flower.add(edit self, rod: Rod) -> Int? {
+  claim if result is some(id) {
+    @layers == old @layers + [Layer { id, rod }]
+  } else {
+    identical(self, old self)
+  }
+
+  if @layers.size == most_rods { return none }
+  for id in 0..most_rods {
+    if @layers.any(layer => layer.id == id) { continue }
+    @layers.push(Layer { id, rod })
+    return id
+  }
+
+  none
+}
+
+pub fn Flower.color_at(self, spot: Spot) -> Color {
+  folded = spot.folded()
+  front = @layer_at(folded) else return @ground
+  front.rod.color_at(folded, @repeats) else @ground
+}
+
+// The layer that shows at a spot, or none if the ground does.
+pub fn Flower.layer_at(self, spot: Spot) -> Layer? {
+  @layers.last_where(layer => layer.rod.color_at(spot, @repeats) is not none)
+}
+
+// Every wedge is the same: turning a spot by one never changes its color.
+pub proof fn wedges_match(flower: Flower, spot: Spot, turned: Spot) {
+  require identical(turned.distance, spot.distance), turned.angle == spot.angle + wedge
+  claim flower.color_at(turned) == flower.color_at(spot)
+
+  prove identical(turned.folded(), spot.folded())
+}

@@ -1,0 +1,71 @@
+// One rod of glass, seen end on. A flower keeps it once, and shows a copy in each wedge.
+import ./color { Color }
+import ./geometry { Distance, Point, Repeats, Spot, radians, wedge }
+
+pub type Radius = Int where 15 <= it <= 900
+pub type Stretch = Int where 100 <= it <= 400
+pub type Angle = Int where 0 <= it < wedge
+
+// The share of a cased rod's width that is its core.
+pub const core_share = 0.62
+
+pub data Rod {
+  color: Color,
+  casing: Color? = none,  // A second color, wrapped round the first.
+  radius: Radius,
+  stretch: Stretch = 100,  // Its length as a percentage of its width, which makes it a petal.
+  distance: Distance = 0,
+  angle: Angle = 0,  // Where it is within a wedge, so it stays in step when the repeats change.
+}
+
+pub fn Rod.is_centered(self) -> Bool { @distance == 0 }
+
+// The angle of each copy.
+pub fn Rod.copies(self, repeats: Repeats) -> List<Int> {
+  claim result.size == if @distance == 0 { 1 } else { repeats }
+  claim every i in 0..result.size { result[i] == @angle + i * wedge }
+
+  // No copy hides behind another, as one would if it were a whole turn further on.
+  claim every i in 0..result.size {
+    0 <= result[i] < repeats * wedge and every j in 0..i { result[j] != result[i] }
+  }
+
+  List.filled_by(if @is_centered() { 1 } else { repeats }, i => @angle + i * wedge)
+}
+
+// From a petal's middle to its tip. It never stretches past the flower's middle, so a centered rod
+// is round, and looks the same from every wedge.
+pub fn Rod.half_length(self) -> Int {
+  claim result >= @radius
+  claim if @distance == 0 { result == @radius }
+
+  max(@radius, min(@radius * @stretch / 100, @distance))
+}
+
+// A petal is where two circles of this radius overlap. For a round rod they're the same circle.
+pub fn Rod.arc_radius(self) -> F64 {
+  F64(@half_length() * @half_length() + @radius * @radius) / F64(2 * @radius)
+}
+
+// The rod's color at a spot, or none if no copy of it is there.
+pub fn Rod.color_at(self, spot: Spot, repeats: Repeats) -> Color? {
+  past = (spot.angle - @angle).floor_mod(wedge)
+  @color_beside(spot.distance, min(past, wedge - past), repeats)
+}
+
+// The same, for a spot that is `steps` to one side of the nearest copy.
+fn Rod.color_beside(self, distance: F64, steps: Int, repeats: Repeats) -> Color? {
+  if (distance - F64(@distance)).abs() > F64(@half_length()) { return none }
+
+  // Ignoring the angle keeps rounding from fraying the edge of a centered rod.
+  bearing = if @is_centered() { 0.0 } else { radians(steps, repeats) }
+  offset = Point.toward(bearing, distance) - Point { y: -F64(@distance) }
+  if not @covers(offset) { return none }
+  if @covers(offset / core_share) { @color } else { @casing else @color }
+}
+
+// Whether an upright copy covers a point that's this far from its middle.
+fn Rod.covers(self, offset: Point) -> Bool {
+  arc = @arc_radius()
+  Point { x: offset.x.abs() + arc - F64(@radius), y: offset.y }.length() < arc
+}
