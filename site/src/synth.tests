@@ -1,0 +1,122 @@
+import math { pi, tau }
+import ./flower { Flower }
+import ./orbit { Orbit }
+import ./rod { Rod }
+import ./spectrum { harmonics }
+import ./wave { Wave }
+
+const rate = 48_000
+const a4 = 69
+const dot = Rod { color: :ruby, radius: 90, distance: 500 }
+
+fn square() -> Wave { Wave.of([:ruby, :cobalt]) }
+
+fn playing(wave: Wave, note: Note) -> Synth {
+  var synth = Synth(F64(rate))
+  synth.obey(:tone(Tone.of(harmonics(wave, 0))))
+  synth.obey(:press(note))
+  synth
+}
+
+fn Synth.listen(edit self, milliseconds: Size) -> List<F32> {
+  var samples = List<F32>(), block = List.filled(rate / 1000, F32(0.0))
+  for _ in 0..milliseconds {
+    @fill(edit block)
+    samples.extend(block)
+  }
+
+  samples
+}
+
+// A tenth of a second from after the attack, which holds whole cycles of any multiple of 10 Hz.
+fn Synth.steady_sound(edit self) -> List<F32> {
+  _ = @listen(30)
+  @listen(100)
+}
+
+fn loudness_at(samples: [F32], hertz: Int) -> F64 {
+  var cosine = 0.0, sine = 0.0
+  for i, sample in samples {
+    cosine += F64(sample) * (tau * F64(hertz * i) / F64(rate)).cos()
+    sine += F64(sample) * (tau * F64(hertz * i) / F64(rate)).sin()
+  }
+
+  2.0 * cosine.hypot(sine) / F64(samples.size)
+}
+
+test "a key keeps its pitch, whatever the repeats and the orbit" {
+  orbit = Orbit { x: each(0, 150), radius: 500, squeeze: each(0, 30) }
+  var synth = playing(Wave.traced(Flower(each(2..=12), :ink, [dot]), orbit), a4)
+  samples = synth.steady_sound()
+
+  // The lowest harmonic may be faint. The pitch is the rate that the strong ones have in common.
+  var common = 0
+  for hertz in 440..=8800 by 440 {
+    if loudness_at(samples, hertz) > 0.002 { common = common.gcd(hertz) }
+  }
+
+  expect common == 440
+  for wrong in [40, 110, 220, 430, 450, 660] { expect loudness_at(samples, wrong) < 0.00001 }
+}
+
+test "the overtones that are heard are those of the wave" {
+  var synth = playing(square(), a4)
+  samples = synth.steady_sound()
+  expect loudness_at(samples, 440).is_near(0.2 * 4.0 / pi, 0.0001)
+  expect loudness_at(samples, 880) < 0.0001
+  expect loudness_at(samples, 1320).is_near(0.2 * 4.0 / pi / 3.0, 0.0001)
+}
+
+test "an orbit within any one color makes no sound at all" {
+  flower = Flower(6, :ink, [Rod { ..dot, color: each(:ruby, :cobalt, :pearl) }])
+  var synth = playing(Wave.traced(flower, Orbit { y: -500, radius: 60 }), a4)
+  expect synth.listen(100).all(sample => sample == 0.0)
+}
+
+test "a high note has no overtone folded back from above hearing" {
+  var synth = playing(square(), a4 + 36)
+
+  // The seventh harmonic of 3,520 Hz would come back at 48,000 less 24,640.
+  expect loudness_at(synth.steady_sound(), 23_360) < 0.00001
+}
+
+test "a held note takes the newest tone within a fiftieth of a second" {
+  var synth = playing(square(), a4)
+  _ = synth.listen(1)
+  synth.obey(:tone(Tone.of(harmonics(square(), 50))))
+  synth.obey(:tone(Tone.silence()))
+  _ = synth.listen(21)
+  expect synth.listen(10).all(sample => sample == 0.0)
+}
+
+test "turning the wave upside down doesn't click" {
+  var synth = playing(square(), 45)
+  synth.obey(:tone(Tone.of(harmonics(square(), 100))))
+  var samples = synth.listen(48)
+  synth.obey(:tone(Tone.of(harmonics(Wave.of([:cobalt, :ruby]), 100))))
+  samples.append(synth.listen(30))
+  for i in 1..samples.size { expect (samples[i] - samples[i - 1]).abs() < 0.01 }
+}
+
+test "the briefest tap is heard, and then dies away" {
+  var synth = playing(square(), a4)
+  synth.obey(:release(a4))
+  expect synth.listen(50).any(sample => sample > 0.15)
+  _ = synth.listen(320)
+  expect synth.voices.is_empty()
+}
+
+test "letting go of one key leaves the other sounding" {
+  var synth = playing(square(), a4)
+  synth.obey(:press(a4 + 12))
+  synth.obey(:release(a4))
+  _ = synth.listen(400)
+  samples = synth.steady_sound()
+  expect loudness_at(samples, 440) < 0.0001 and loudness_at(samples, 880) > 0.2
+}
+
+test "an armful of keys never clips" {
+  var synth = playing(square(), a4)
+  for note in 40..80 { synth.obey(:press(note)) }
+  expect synth.listen(200).all(sample => sample.abs() < 1.0)
+}
