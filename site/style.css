@@ -44,5 +44,23 @@ main {
   gap: 1rem;
 }
 
-.stage { display: grid; grid-area: stage; place-items: center; container-type: size }
-.slice { position: relative; width: 97cqmin }
+.tools, .readouts { overflow-y: auto; scrollbar-width: thin }
+.tools { grid-area: tools }
+.readouts { display: grid; grid-area: readouts; gap: 0.6rem }
+
+.panel {
+  display: flex;
+  flex-direction: column;
+  gap: 0.45rem;
+  padding: 0.7rem 0.85rem;
+  border: 1px solid var(--border);
+  border-radius: 0.9rem;
+  background: var(--card);
+}
+
+.panel > header { display: flex; align-items: baseline; justify-content: space-between; gap: 0.5rem }
+.panel h2 { flex: none; margin: 0; font: italic 500 1.1rem var(--font-serif) }
+.panel p { margin: 0; color: var(--muted-foreground); font-size: 0.8rem }
+
+.chart { width: 100%; height: auto; border-radius: 0.5rem; background: var(--well) }
+.pair { display: grid; grid-template-columns: 1fr 1fr; gap: 0.5rem 0.8rem }

@@ -1,7 +1,10 @@
 // A synthesizer whose wave is whatever an orbit crosses on a slice of millefiori glass.
-import ./state/studio
-import ./views/glass { Glass, Lighting }
+import ./views/glass { Lighting }
+import ./views/orbit_panel { OrbitPanel }
+import ./views/overtone_chart { OvertoneChart }
 import ./views/shelf { Shelf }
+import ./views/stage { Stage }
+import ./views/wave_chart { WaveChart }
 
 view Page() {
   <div class="instrument dark">
@@ -11,7 +14,12 @@ view Page() {
       <Shelf/>
     </header>
     <main>
-      <div class="stage"><div class="slice"><Glass flower={studio.flower}/></div></div>
+      <Stage/>
+      <section class="panel tools" aria-label="Tools"><OrbitPanel/></section>
+      <div class="readouts">
+        <WaveChart/>
+        <OvertoneChart/>
+      </div>
     </main>
   </div>
 }

@@ -20,3 +20,15 @@ pub fn paint(tab: BrowserTab, number: Int, part: Str) -> Text? {
 }
 
 pub fn rod_count(tab: BrowserTab) -> Int { tab.count(css(".slice .rod")) }
+
+pub fn number(tab: BrowserTab, selector: Str, name: Str) -> F64 {
+  tab.attribute(css(selector), name)?.to_float() else panic("an attribute isn't a number")
+}
+
+pub fn lap_summary(tab: BrowserTab) -> Text { tab.texts(css(".lap-summary")).join("") }
+
+// The orbit as it's drawn, such as "translate(0 0) rotate(0) 240 by 480".
+pub fn drawn_orbit(tab: BrowserTab) -> Text {
+  place = tab.attribute(css(".orbit"), "transform") else panic("the orbit has no place")
+  "{place} {number(tab, ".track", "rx")} by {number(tab, ".track", "ry")}"
+}

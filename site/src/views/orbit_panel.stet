@@ -1,0 +1,43 @@
+// The orbit's sliders.
+import icons { Icon }
+import ../rules/orbit { Orbit, largest_radius, smallest_radius, tightest_squeeze }
+import ../state/studio
+import ./slider { Slider, size_reading }
+
+pub view OrbitPanel() {
+  live now = studio.orbit
+
+  <Slider
+    label="Size"
+    position={@now.radius}
+    reading={size_reading(@now.radius)}
+    least={smallest_radius}
+    most={largest_radius}
+    on.slide={studio.adjust_orbit(@now.resized(value))}
+  />
+  <Slider
+    label="Squeeze"
+    position={@now.squeeze}
+    reading="{@now.squeeze}%"
+    most={tightest_squeeze}
+    on.slide={studio.adjust_orbit(Orbit { ..@now, squeeze: value })}
+  />
+  <Slider
+    label="Tilt"
+    position={@now.tilt}
+    reading="{@now.tilt}°"
+    most={359}
+    on.slide={studio.adjust_orbit(Orbit { ..@now, tilt: value })}
+  />
+  <div class="pair">
+    <button
+      disabled={@now.is_centered()}
+      on.click={studio.adjust_orbit(Orbit { ..@now, x: 0, y: 0 })}
+    >
+      <Icon name={icons.crosshair}/>"Center"
+    </button>
+    <button disabled={@now.is_round()} on.click={studio.adjust_orbit(Orbit { ..@now, squeeze: 0 })}>
+      <Icon name={icons.circle}/>"Round"
+    </button>
+  </div>
+}

@@ -1,0 +1,26 @@
+// A labeled slider, with its value in words beside the label.
+pub view Slider(
+  label: Str,
+  position: Int,
+  reading: Str,
+  least: Int = 0,
+  most: Int = 100,
+  on.slide: Int,
+) {
+  <label class="slider">
+    <span>{label}</span>
+    <span class="reading" aria-hidden="true">{reading}</span>
+    <input
+      type="range"
+      aria-label={label}
+      aria-valuetext={reading}
+      min={least}
+      max={most}
+      value={position}
+      on.input={on.slide(value)}
+    />
+  </label>
+}
+
+// A radius, as a share of the slice's.
+pub fn size_reading(radius: Int) -> Text { "{(F64(radius) / 10.0).to_fixed(1)}%" }

@@ -1,0 +1,44 @@
+import test_tabs { BrowserTab, css, open_tab }
+import ../helpers { attributes, drawn_orbit, lap_summary }
+import ../rules/color { Color }
+
+with test_tabs
+
+fn line_heights(tab: BrowserTab) -> List<F64> {
+  points = tab.attribute(css(".heard"), "points") else ""
+  points.split(' ').list().filter_map(point => point.cut(',').1?.to_float())
+}
+
+test "the lap shows the colors crossed, in order and at their heights" {
+  tab = open_tab("/")
+  expect lap_summary(tab) == "Repeats 6 times, so it runs at 1/6 speed"
+  expect tab.count(css(".cycle-mark")) == 5
+
+  // It starts in the middle of a petal, and crosses a leaf on the way to the next.
+  crossed: List<Color> = [:ruby, :pearl, :jade, :aqua, :jade, :pearl, :ruby]
+  expect tab.count(css(".bands rect")) == 6 * 6 + 1
+  expect attributes(tab, ".bands rect", "fill")[..7] == crossed.map(color => "{color.paint}")
+  expect attributes(tab, ".bands rect", "y")[..4] == ["-44", "-16", "-2", "-2"]
+  expect attributes(tab, ".bands rect", "height")[..4] == ["46", "18", "18", "32"]
+  expect line_heights(tab)[0].is_near(-42.0, 0.5) and line_heights(tab)[60].is_near(28.0, 0.5)
+}
+
+test "an orbit within the flower's heart is flat, and says why" {
+  tab = open_tab("/")
+  tab.type("Size", "100")
+  expect lap_summary(tab) == "Silent: it's all amber"
+  expect attributes(tab, ".bands rect", "width") == ["360"]
+  expect line_heights(tab) == List.filled(721, -28.0)
+}
+
+test "an odd flower repeats only once its orbit is both centered and round" {
+  tab = open_tab("/")
+  tab.click("Poppy")
+  tab.type("Tilt", "40")
+  expect drawn_orbit(tab) == "translate(190 -260) rotate(40) 240 by 300"
+  tab.click("Center")
+  expect lap_summary(tab) == "No repeat, so it runs at full speed"
+  tab.click("Round")
+  expect drawn_orbit(tab) == "translate(0 0) rotate(40) 300 by 300"
+  expect lap_summary(tab) == "Repeats 5 times, so it runs at 1/5 speed"
+}
