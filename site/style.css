@@ -27,6 +27,15 @@
 
 .instrument > header { display: flex; align-items: center; justify-content: space-between; gap: 0 1rem }
 
+.instrument > footer {
+  position: sticky;
+  bottom: 0;
+  display: grid;
+  gap: 0.45rem;
+  padding: 0.2rem 0 0.6rem;
+  background: var(--background);
+}
+
 h1 { flex: none; margin: 0; font: italic 500 1.9rem / 1 var(--font-serif) }
 
 h1 small {

@@ -1,13 +1,19 @@
 // A synthesizer whose wave is whatever an orbit crosses on a slice of millefiori glass.
+import ./state/player
+import ./state/speaker { BrowserSpeaker, Speaker }
 import ./views/glass { Lighting }
+import ./views/keyboard { Keyboard }
 import ./views/orbit_panel { OrbitPanel }
 import ./views/overtone_chart { OvertoneChart }
+import ./views/play_bar { PlayBar }
 import ./views/shelf { Shelf }
 import ./views/stage { Stage }
 import ./views/wave_chart { WaveChart }
 
+with Speaker = BrowserSpeaker {}
+
 view Page() {
-  <div class="instrument dark">
+  <div class="instrument dark" on.keydown={player.key_down(event)} on.keyup={player.key_up(event)}>
     <Lighting/>
     <header>
       <h1>"Glass Flower " <small>"Synthesizer"</small></h1>
@@ -21,5 +27,9 @@ view Page() {
         <OvertoneChart/>
       </div>
     </main>
+    <footer>
+      <PlayBar/>
+      <Keyboard/>
+    </footer>
   </div>
 }

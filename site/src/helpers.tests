@@ -1,5 +1,37 @@
 // Ways to read the page back, which the page tests share.
 import test_tabs { BrowserTab, css }
+import ./rules/note { note_name }
+import ./rules/synth { Command }
+import ./rules/tone { Tone }
+import ./state/speaker { Speaker }
+
+pub data FakeSpeaker {}
+
+pub FakeSpeaker is Speaker {
+  fn send(self, _command: Command) {}
+}
+
+// The notes that the speaker has been told to play, and not yet to stop.
+pub fn sounding() -> List<Text> {
+  var names = List<Text>()
+  for call in Speaker.send.calls {
+    match call.args.command {
+      :press(note) => names.push(note_name(note))
+      :release(note) => names.retain(name => name != note_name(note))
+      else => {}
+    }
+  }
+
+  names
+}
+
+pub fn heard_tone() -> Tone {
+  for call in reverse Speaker.send.calls {
+    if call.args.command is :tone(tone) { return tone }
+  }
+
+  panic("the speaker has been sent no tone")
+}
 
 // One attribute of each match, where the matches are all of one parent's children of their tag.
 pub fn attributes(tab: BrowserTab, selector: Str, name: Str) -> List<Text> {

@@ -7,7 +7,7 @@ const table_size = 2048
 const sines: List<F64> = List.filled_by(table_size, i => (tau * F64(i) / F64(table_size)).sin())
 
 // The first table has one harmonic, and each has twice as many as the one before.
-pub type Tone { tables: List<List<F64>> }
+pub data Tone { tables: List<List<F64>> }
 
 pub fn Tone.silence() -> Tone { Tone { tables: [] } }
 

@@ -1,0 +1,69 @@
+// The notes that are being played. Every change to them goes to the speaker from here.
+import ../rules/held { Held, Holder, changes }
+import ../rules/note { Note }
+import ../rules/piano
+import ./speaker { Speaker }
+import ./voice
+
+pub const lowest_octave = 2
+pub const highest_octave = 6
+
+var down = Held()
+var has_played = false
+
+pub var octave = 4
+pub var latest_note: Note = 60
+
+pub live notes = @down.notes()
+
+// The C that the computer's A key plays.
+pub live home_note: Note = 12 * (@octave + 1)
+
+pub fn press(holder: Holder, note: Note) {
+  @has_played = true
+  @latest_note = note
+  change((edit it) => it.press(holder, note))
+}
+
+pub fn release(holder: Holder) { change((edit it) => it.release(holder)) }
+
+fn change(make_change: pure fn(edit Held)) {
+  before = @down.notes()
+  make_change(edit @down)
+  for command in changes(before, @down.notes()) { Speaker.send(command) }
+}
+
+pub fn shift_octave(by: Int) {
+  @octave = (@octave + by).clamp(lowest_octave, highest_octave)
+}
+
+pub fn key_down(event: KeyEvent) {
+  if event.ctrl or event.meta or event.alt { return }
+  semitones = piano.semitones_of(event.code) else return
+  event.prevent_default()
+  if not event.repeat { press(:computer_key(event.code), @home_note + semitones) }
+}
+
+pub fn key_up(event: KeyEvent) {
+  // A Mac reports no key's release while Command is down.
+  if event.key == "Meta" { lift_hands() } else { release(:computer_key(event.code)) }
+}
+
+fn lift_hands() {
+  change((edit it) => it.release_where(holder => holder is :computer_key(_) | :pointer(_)))
+}
+
+// A key that's let go in another window is never reported.
+task watch_focus {
+  loop {
+    await Window.wait_for(["blur"])
+    lift_hands()
+  }
+}
+
+task send_tone {
+  run while @has_played
+  restart on voice.harmonics
+
+  Speaker.send(:tone(voice.tone))
+}

@@ -1,0 +1,88 @@
+import test_tabs { BrowserTab, css, open_tab, wait }
+import ../helpers { FakeSpeaker, heard_tone, sounding }
+
+with test_tabs, Speaker = FakeSpeaker {}
+
+test "the computer's keys play a chord, and each note ends with its own key" {
+  tab = open_tab("/")
+  for key in ["a", "e", "g"] { tab.key_down(key) }
+  tab.key_repeat("a")
+  expect sounding() == ["C4", "D♯4", "G4"]
+  tab.key_up("e")
+  expect sounding() == ["C4", "G4"]
+  expect tab.texts(css(".piano [aria-pressed=true] b")) == ["A", "G"]
+}
+
+test "a key that's held through a change of octave still ends its own note" {
+  tab = open_tab("/")
+  tab.key_down("a")
+  tab.click("Octave up")
+  tab.key_down("s")
+  tab.key_up("a")
+  expect sounding() == ["D5"]
+  tab.click("Octave up")
+  expect tab.is_disabled("Octave up") and tab.is_visible("Octave 6")
+}
+
+test "a shortcut such as Ctrl S plays nothing" {
+  tab = open_tab("/")
+  tab.press("ctrl+s")
+  expect Speaker.send.calls.is_empty()
+}
+
+test "the page says how fast the point has to go for the latest note" {
+  tab = open_tab("/")
+  tab.press("h")
+  expect tab.is_visible("A4 is 440.0 Hz: 73.3 laps a second, with 6 cycles in each")
+  tab.click("Poppy")
+  expect tab.is_visible("A4 is 440.0 Hz: 440.0 laps a second, with 1 cycle in each")
+}
+
+test "a change to the orbit reaches a held note, without striking it again" {
+  tab = open_tab("/")
+  tab.key_down("a")
+  first = heard_tone()
+  expect not first.is_silent()
+  tab.type("Squeeze", "40")
+  expect heard_tone() != first
+  tab.type("Size", "100")
+  expect heard_tone().is_silent()
+  expect Speaker.send.calls.count(call => call.args.command is :press(_)) == 1
+}
+
+// The middle of a white key, near its front, in pixels. The leftmost of the 22 is number 0.
+fn white_key_x(tab: BrowserTab, number: Int) -> F64 {
+  tab.bounding_box(css(".piano")).width * (F64(number) + 0.5) / 22.0
+}
+
+test "the pointer slides from key to key, and a note lasts until its last holder lets go" {
+  tab = open_tab("/")
+  tab.point_at(css(".piano"), white_key_x(tab, 0), 90.0)
+  expect sounding().is_empty()
+  tab.pointer_down()
+  expect sounding() == ["C3"]
+  tab.point_at(css(".piano"), white_key_x(tab, 3), -50.0)
+  expect sounding().is_empty()
+  tab.point_at(css(".piano"), white_key_x(tab, 7), 90.0)
+  tab.press("a")
+  expect sounding() == ["C4"]
+  tab.pointer_up()
+  expect sounding().is_empty()
+}
+
+test "two fingers play two notes, and an interrupted touch leaves neither stuck" {
+  tab = open_tab("/")
+  tab.finger_down(css(".piano"), white_key_x(tab, 1), 90.0)
+  tab.finger_down(css(".piano"), white_key_x(tab, 21), 90.0, finger: 2)
+  expect sounding() == ["D3", "C6"]
+  tab.cancel_touch()
+  expect sounding().is_empty()
+}
+
+test "a key that a screen reader clicks sounds for a moment" {
+  tab = open_tab("/")
+  tab.press_in("F♯4", "enter")
+  expect sounding() == ["F♯4"]
+  wait(500ms)
+  expect sounding().is_empty()
+}

@@ -1,0 +1,61 @@
+// The way out to the loudspeaker. It's a port, so that a page test can hear what's sent.
+import browser
+import sound
+import ../rules/synth { Command, Synth }
+
+pub port Speaker {
+  send(command: Command)
+}
+
+pub data BrowserSpeaker {}
+
+pub BrowserSpeaker is Speaker {
+  fn send(self, command: Command) { post(command) }
+}
+
+pub var has_failed = false
+
+// A browser allows sound only after a click or a key press, so this is made for the first note.
+var audio: AudioContext? = none
+
+// The commands that the audio thread hasn't been given yet.
+var outbox: List<Command> = []
+
+fn post(command: Command) {
+  if not window.supports("AudioContext") { @has_failed = true }
+  if @has_failed { return }
+  if @audio is none { @audio = AudioContext() }
+
+  // Only the newest tone matters, and each one is large.
+  if command is :tone(_) { @outbox.retain(waiting => waiting is not :tone(_)) }
+  @outbox.push(command)
+  wake()
+}
+
+// A phone allows sound only once a finger has lifted, and suspends it again after a call.
+action wake() {
+  restart if running
+
+  context = @audio else return
+  if context.state != :running {
+    await context.resume() catch _ { @has_failed = true }
+  }
+}
+
+task deliver {
+  run while @audio is not none
+
+  context = @audio else return
+  rate = context.sample_rate
+  var (node, synth) = await sound.keep(context, () => Synth(rate), Synth.fill) else {
+    @has_failed = true
+    return
+  }
+
+  node.connect(context.destination)
+  loop {
+    await until not @outbox.is_empty()
+    commands = replace(edit @outbox, [])
+    await synth.run((edit it) => for command in commands { it.obey(command) })
+  }
+}

@@ -1,0 +1,4 @@
+.play-bar { display: flex; align-items: center; gap: 0.3rem 0.5rem; font-size: 0.82rem }
+p { flex: 1; margin: 0; text-align: center }
+.pace { color: var(--muted-foreground); font-variant-numeric: tabular-nums }
+.octave { display: flex; align-items: center; gap: 0.2rem; margin-left: auto; white-space: nowrap }

@@ -1,0 +1,48 @@
+// The controls above the keys.
+import icons { Icon }
+import ../rules/note { Note, note_name, pitch }
+import ../rules/wave { Wave }
+import ../state/player
+import ../state/speaker
+import ../state/voice
+
+pub view PlayBar() {
+  <div class="play-bar">
+    if speaker.has_failed {
+      <p class="danger" role="alert">
+        "This browser couldn't start the sound. The page has to be served over https."
+      </p>
+    } else {
+      <p class="pace">{pace(player.latest_note, voice.wave)}</p>
+    }
+    <div class="octave">
+      <button
+        class="ghost icon small"
+        aria-label="Octave down"
+        disabled={player.octave == player.lowest_octave}
+        on.click={player.shift_octave(-1)}
+      >
+        <Icon name={icons.minus}/>
+      </button>
+      <span>"Octave {player.octave}"</span>
+      <button
+        class="ghost icon small"
+        aria-label="Octave up"
+        disabled={player.octave == player.highest_octave}
+        on.click={player.shift_octave(1)}
+      >
+        <Icon name={icons.plus}/>
+      </button>
+    </div>
+  </div>
+}
+
+fn pace(note: Note, wave: Wave) -> Text {
+  if wave.is_silent() {
+    return "The keys are silent until the orbit crosses a second color."
+  }
+
+  laps = wave.laps_per_second(pitch(note)).to_fixed(1)
+  cycles = wave.cycles_per_lap().with_noun("cycle", "cycles")
+  "{note_name(note)} is {pitch(note).to_fixed(1)} Hz: {laps} laps a second, with {cycles} in each"
+}
