@@ -3,7 +3,7 @@
 @palette { color: #f7ad26; gray: cool }
 
 /* Glass looks best against the dark, so the page has no light theme. */
-:root {
+body {
   --background: #0e0b1a;
   --card: #181428;
   --popover: #201b35;
@@ -14,6 +14,7 @@
   --well: #0b0915;
   --radius: 0.6rem;
   --font-serif: "Iowan Old Style", "Palatino Linotype", Palatino, Georgia, serif;
+  background: var(--background);
 }
 
 .instrument {
