@@ -64,3 +64,15 @@ pub fn drawn_orbit(tab: BrowserTab) -> Text {
   place = tab.attribute(css(".orbit"), "transform") else panic("the orbit has no place")
   "{place} {number(tab, ".track", "rx")} by {number(tab, ".track", "ry")}"
 }
+
+// Presses at one point of the slice and moves to another, without letting go.
+pub fn pull(tab: BrowserTab, from: (F64, F64), to: (F64, F64)) {
+  tab.point_at("The slice", from.0, from.1)
+  tab.pointer_down()
+  tab.point_at("The slice", to.0, to.1)
+}
+
+pub fn drag(tab: BrowserTab, from: (F64, F64), to: (F64, F64)) {
+  pull(tab, from, to)
+  tab.pointer_up()
+}

@@ -2,7 +2,7 @@
 import ./note { Note }
 import ./synth { Command }
 
-pub type Holder = computer_key(Text) | pointer(Int) | tap
+pub type Holder = computer_key(Text) | pointer(Int) | tap | audition
 
 pub type Held { pub readonly by: Map<Holder, Note> = Map() }
 

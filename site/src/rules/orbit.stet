@@ -30,6 +30,9 @@ pub fn Orbit.is_centered(self) -> Bool { @x == 0 and @y == 0 }
 pub fn Orbit.is_round(self) -> Bool { @squeeze == 0 }
 pub fn Orbit.short_radius(self) -> F64 { F64(@radius * (100 - @squeeze)) / 100.0 }
 
+// The largest radius that fits where the orbit is.
+pub fn Orbit.room_to_grow(self) -> Int { inward(F64(rim) - @center().length()) }
+
 // Moves the orbit as near to `target` as the rim allows.
 pub fn Orbit.moved_to(self, target: Point) -> Orbit { @placed(target, @radius) }
 
@@ -41,7 +44,7 @@ pub fn Orbit.resized(self, radius: Int) -> Orbit {
 fn Orbit.placed(self, target: Point, radius: Radius) -> Orbit {
   room = F64(rim - radius)
   wanted = Point { x: target.x.round(), y: target.y.round() }
-  center = if wanted.length() > room { wanted * (room / wanted.length()) } else { wanted }
+  center = if wanted.length() > room { wanted * room / wanted.length() } else { wanted }
   Orbit { ..self, x: inward(center.x), y: inward(center.y), radius }
 }
 

@@ -22,7 +22,16 @@ pub live home_note: Note = 12 * (@octave + 1)
 pub fn press(holder: Holder, note: Note) {
   @has_played = true
   @latest_note = note
-  change((edit it) => it.press(holder, note))
+  change((edit it) => {
+    it.release(:audition)
+    it.press(holder, note)
+  })
+}
+
+// Sounds the latest note if no key is down, so that a drag can be heard. Any key takes over from
+// it.
+pub fn audition() {
+  if @notes.is_empty() { press(:audition, @latest_note) }
 }
 
 pub fn release(holder: Holder) { change((edit it) => it.release(holder)) }

@@ -1,9 +1,26 @@
 // Draws the orbit over the glass.
 import ../rules/orbit { Orbit }
+import ../rules/steering { Grip, stalk_length }
 
 pub view Track(orbit: Orbit) {
   <g class="orbit" transform="translate({orbit.x} {orbit.y}) rotate({orbit.tilt})">
     <ellipse class="shadow" rx={orbit.short_radius()} ry={orbit.radius}/>
     <ellipse class="track" rx={orbit.short_radius()} ry={orbit.radius}/>
   </g>
+}
+
+pub view Handles(orbit: Orbit) {
+  <circle class="hub" cx={orbit.x} cy={orbit.y} r="9"/>
+  <g class="handle" transform={placement(orbit, :tip, orbit.tilt)}>
+    <line y2={stalk_length}/>
+    <circle r="27"/>
+  </g>
+  <g class="handle" transform={placement(orbit, :side, orbit.tilt + 90)}>
+    <line y2={stalk_length}/>
+    <path d="M 0 -34 L 34 0 L 0 34 L -34 0 Z"/>
+  </g>
+}
+
+fn placement(orbit: Orbit, grip: Grip, degrees: Int) -> Text {
+  "translate({grip.place(orbit).x} {grip.place(orbit).y}) rotate({degrees})"
 }

@@ -2,10 +2,23 @@
 
 .slice {
   position: relative;
-  width: 97cqmin;
+  width: 95cqmin;
   border-radius: 50%;
   box-shadow: 0 1.2cqmin 0 #ffffff24, 0 3cqmin 5cqmin #000a, 0 0 16cqmin #6b5cff38;
 }
 
 /* It has a layer of its own, so that the glass isn't painted again as the orbit moves. */
-.surface { position: absolute; inset: 0; width: 100%; overflow: visible; will-change: transform }
+.surface {
+  position: absolute;
+  inset: 0;
+  width: 100%;
+  overflow: visible;
+  border-radius: 50%;
+  cursor: grab;
+  touch-action: none;
+  user-select: none;
+  will-change: transform;
+}
+
+.surface:focus:not(:focus-visible) { outline: none }
+.dragging { cursor: grabbing }

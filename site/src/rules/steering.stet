@@ -1,0 +1,76 @@
+// What a drag does to the orbit.
+import ./geometry { Point, nearest }
+import ./orbit { Orbit, largest_radius, smallest_radius, tightest_squeeze }
+
+// The handles stand off from the orbit, so that even the smallest can be held by its body.
+pub const stalk_length = 60.0
+
+// Symmetry needs the exact middle and an exact circle, which no hand could hit without help.
+const center_snap = 35.0
+const round_snap = 3
+
+pub fn snapped(point: Point) -> Point {
+  if point.length() < center_snap { Point {} } else { point }
+}
+
+// The tip's handle sizes and tilts the orbit, and the side's squeezes it.
+pub type Grip = body | tip | side
+
+pub fn Grip.place(self, orbit: Orbit) -> Point {
+  orbit.center() + match self {
+    :body => Point {}
+    :tip => Point.toward(F64(orbit.tilt).to_radians(), F64(orbit.radius) + stalk_length)
+    :side => sideways(orbit) * (orbit.short_radius() + stalk_length)
+  }
+}
+
+fn sideways(orbit: Orbit) -> Point { Point.toward(F64(orbit.tilt + 90).to_radians(), 1.0) }
+
+// What a press takes hold of, if it may miss by `reach`. It's none if it's well away from the
+// orbit.
+pub fn grip_at(orbit: Orbit, point: Point, reach: F64) -> Grip? {
+  closest = try Grip.all.min_by(grip => nearest((grip.place(orbit) - point).length()))
+  if (closest.place(orbit) - point).length() <= reach { return closest }
+  if (orbit.center() - point).length() <= F64(orbit.radius) + reach { :body } else { none }
+}
+
+// `place` and `radius` are where the hand would have the orbit, before it's snapped or stopped.
+pub type Drag { grip: Grip, place: Point, radius: F64 }
+
+pub fn Drag.new(orbit: Orbit, grip: Grip) -> Drag {
+  Drag { grip, place: grip.place(orbit), radius: F64(orbit.radius) }
+}
+
+// `scale` is 1 unless two fingers are pinching.
+pub fn Drag.follow(edit self, orbit: Orbit, shift: Point, scale: F64) -> Orbit {
+  @place += shift
+  @radius = (@radius * scale).clamp(F64(smallest_radius), F64(largest_radius))
+  match @grip {
+    :body => orbit.resized(nearest(@radius)).moved_to(snapped(@place))
+    :tip => pointed_along(orbit, @place - orbit.center())
+    :side => squeezed_to(orbit, @place - orbit.center())
+  }
+}
+
+// It grows only as far as the rim. If it were pushed inward, it would run away from the hand.
+fn pointed_along(orbit: Orbit, arm: Point) -> Orbit {
+  radius = min(nearest(arm.length() - stalk_length), orbit.room_to_grow())
+  Orbit { ..orbit.resized(radius), tilt: nearest(arm.bearing().to_degrees()).floor_mod(360) }
+}
+
+fn squeezed_to(orbit: Orbit, arm: Point) -> Orbit {
+  axis = sideways(orbit)
+  width = arm.x * axis.x + arm.y * axis.y - stalk_length
+  squeeze = nearest(100.0 - 100.0 * width / F64(orbit.radius))
+  Orbit { ..orbit, squeeze: if squeeze <= round_snap { 0 } else { min(squeeze, tightest_squeeze) } }
+}
+
+test "each handle can be picked up, and so can the body of any orbit" (orbit: Orbit, grip: Grip) {
+  expect grip_at(orbit, grip.place(orbit), 130.0) == grip
+}
+
+test "a handle never moves the orbit's center" (orbit: Orbit, x: i16, y: i16) {
+  var drag = Drag(orbit, each(:tip, :side))
+  dragged = drag.follow(orbit, Point { x: F64(x), y: F64(y) }, 1.0)
+  expect (dragged.x, dragged.y) == (orbit.x, orbit.y)
+}

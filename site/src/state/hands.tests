@@ -1,0 +1,65 @@
+import test_tabs { open_tab }
+import ../helpers { FakeSpeaker, drawn_orbit, heard_tone, lap_summary, pull, sounding }
+import ./speaker { Speaker }
+
+with test_tabs, Speaker = FakeSpeaker {}
+
+test "a drag is heard as it goes, and snaps back to the center" {
+  tab = open_tab("/")
+  pull(tab, (100.0, 100.0), (300.0, 0.0))
+  expect drawn_orbit(tab) == "translate(200 -100) rotate(0) 480 by 480"
+  expect sounding() == ["C4"] and lap_summary(tab) == "No repeat, so it runs at full speed"
+  off_center = heard_tone()
+  tab.point_at("The slice", 120.0, 90.0)
+  expect lap_summary(tab) == "Repeats 6 times, so it runs at 1/6 speed"
+  expect heard_tone() != off_center
+  tab.pointer_up()
+  tab.point_at("The slice", 400.0, 400.0)
+  expect sounding().is_empty() and drawn_orbit(tab) == "translate(0 0) rotate(0) 480 by 480"
+}
+
+test "a key takes over from the drag's own note, and outlasts the drag" {
+  tab = open_tab("/")
+  pull(tab, (0.0, 0.0), (200.0, 0.0))
+  tab.key_down("g")
+  expect sounding() == ["G4"]
+  tab.pointer_up()
+  expect sounding() == ["G4"]
+}
+
+test "the round handle sizes and tilts the orbit, and the diamond squeezes it" {
+  tab = open_tab("/")
+  helpers.drag(tab, (0.0, -540.0), (360.0, 0.0))
+  expect drawn_orbit(tab) == "translate(0 0) rotate(90) 300 by 300"
+  helpers.drag(tab, (0.0, 360.0), (50.0, 180.0))
+  expect drawn_orbit(tab) == "translate(0 0) rotate(90) 120 by 300"
+}
+
+test "a press on a petal brings a small orbit inside it, where it's silent" {
+  tab = open_tab("/")
+  tab.type("Size", "60")
+  pull(tab, (0.0, 440.0), (0.0, 440.0))
+  expect lap_summary(tab) == "Silent: it's all ruby" and heard_tone().is_silent()
+  tab.point_at("The slice", -1400.0, 0.0)
+  expect drawn_orbit(tab) == "translate(-940 0) rotate(0) 60 by 60"
+}
+
+test "two fingers pinch the orbit" {
+  tab = open_tab("/")
+  tab.finger_down("The slice", -400.0, 0.0)
+  tab.finger_down("The slice", 400.0, 0.0, finger: 2)
+  tab.finger_move("The slice", -200.0, 0.0)
+  tab.finger_move("The slice", 200.0, 0.0, finger: 2)
+  tab.finger_up()
+  tab.finger_up(finger: 2)
+  expect drawn_orbit(tab) == "translate(0 0) rotate(0) 240 by 240" and sounding().is_empty()
+}
+
+test "the arrow keys move the orbit, and the wheel sizes it" {
+  tab = open_tab("/")
+  tab.press_in("The slice", "right")
+  tab.press_in("The slice", "shift+up")
+  expect drawn_orbit(tab) == "translate(10 -50) rotate(0) 480 by 480"
+  tab.scroll_by("The slice", 0.0, 100.0)
+  expect 300.0 < helpers.number(tab, ".track", "ry") < 480.0
+}
