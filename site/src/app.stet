@@ -1,4 +1,5 @@
 // A synthesizer whose wave is whatever an orbit crosses on a slice of millefiori glass.
+import ./state/commands
 import ./state/player
 import ./state/speaker { BrowserSpeaker, Speaker }
 import ./views/glass { Lighting }
@@ -13,7 +14,11 @@ import ./views/wave_chart { WaveChart }
 with Speaker = BrowserSpeaker {}
 
 view Page() {
-  <div class="instrument dark" on.keydown={player.key_down(event)} on.keyup={player.key_up(event)}>
+  <div
+    class="instrument dark"
+    on.keydown={commands.key_down(event)}
+    on.keyup={player.key_up(event)}
+  >
     <Lighting/>
     <header>
       <h1>"Glass Flower " <small>"Synthesizer"</small></h1>

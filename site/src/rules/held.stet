@@ -2,7 +2,9 @@
 import ./note { Note }
 import ./synth { Command }
 
-pub type Holder = computer_key(Text) | pointer(Int) | tap | audition
+pub type Holder = computer_key(Text) | pointer(Int) | tap | audition | tune | latch(Note)
+
+fn Holder.is_hand(self) -> Bool { self is :computer_key(_) | :pointer(_) | :tap }
 
 pub type Held { pub readonly by: Map<Holder, Note> = Map() }
 
@@ -16,6 +18,13 @@ pub fn Held.release(edit self, holder: Holder) {
   claim every other, note in old @by { other == holder or @by.get(other) == note }
 
   _ = @by.swap_remove(holder)
+}
+
+// A latched note stays down after the hand has left it.
+pub fn Held.latch_hands(edit self) {
+  for holder, note in copy @by {
+    if holder.is_hand() { @press(:latch(note), note) }
+  }
 }
 
 pub fn Held.release_where(edit self, lets_go: fn(Holder) -> Bool) {

@@ -12,6 +12,7 @@ var down = Held()
 var has_played = false
 
 pub var octave = 4
+pub var is_holding = false
 pub var latest_note: Note = 60
 
 pub live notes = @down.notes()
@@ -27,6 +28,28 @@ pub fn press(holder: Holder, note: Note) {
     it.press(holder, note)
   })
 }
+
+// A key that a person has struck. With Hold on, it stays down until it's struck again.
+pub fn strike(holder: Holder, note: Note) {
+  if not @is_holding {
+    press(holder, note)
+  } else if @down.by.has(:latch(note)) {
+    release(:latch(note))
+  } else {
+    press(:latch(note), note)
+  }
+}
+
+pub fn toggle_hold() {
+  @is_holding = not @is_holding
+  if @is_holding {
+    change((edit it) => it.latch_hands())
+  } else {
+    change((edit it) => it.release_where(holder => holder is :latch(_)))
+  }
+}
+
+pub fn release_all() { change((edit it) => it = Held()) }
 
 // Sounds the latest note if no key is down, so that a drag can be heard. Any key takes over from
 // it.
@@ -46,11 +69,13 @@ pub fn shift_octave(by: Int) {
   @octave = (@octave + by).clamp(lowest_octave, highest_octave)
 }
 
-pub fn key_down(event: KeyEvent) {
-  if event.ctrl or event.meta or event.alt { return }
-  semitones = piano.semitones_of(event.code) else return
+// Returns whether it's one of the keys that play.
+pub fn key_down(event: KeyEvent) -> Bool {
+  if event.ctrl or event.meta or event.alt { return false }
+  semitones = piano.semitones_of(event.code) else return false
   event.prevent_default()
-  if not event.repeat { press(:computer_key(event.code), @home_note + semitones) }
+  if not event.repeat { strike(:computer_key(event.code), @home_note + semitones) }
+  true
 }
 
 pub fn key_up(event: KeyEvent) {

@@ -86,3 +86,40 @@ test "a key that a screen reader clicks sounds for a moment" {
   wait(500ms)
   expect sounding().is_empty()
 }
+
+test "Hold keeps each note until it's struck again, or Hold is turned off" {
+  tab = open_tab("/")
+  tab.key_down("a")
+  tab.click("Hold")
+  tab.key_up("a")
+  for key in ["d", "g", "d"] { tab.press(key) }
+  expect sounding() == ["C4", "G4"]
+  tab.key_down("h")
+  tab.key_repeat("h")
+  expect sounding() == ["C4", "G4", "A4"]
+  tab.press("c")
+  expect sounding().is_empty() and not tab.is_checked("Hold")
+}
+
+test "the tune plays one note at a time, follows the octave, and leaves nothing sounding" {
+  tab = open_tab("/")
+  tab.click("Play a tune")
+  expect sounding() == ["A2"]
+  wait(250ms)
+  expect sounding() == ["E3"]
+  tab.press("x")
+  wait(220ms)
+  expect sounding() == ["A4"]
+  tab.click("Stop the tune")
+  wait(1s)
+  expect sounding().is_empty()
+}
+
+test "Escape stops the tune and the held notes" {
+  tab = open_tab("/")
+  for key in ["c", "g", "v"] { tab.press(key) }
+  expect sounding() == ["G4", "A2"]
+  tab.press("escape")
+  wait(1s)
+  expect sounding().is_empty() and tab.is_visible("Play a tune")
+}

@@ -29,7 +29,7 @@ fn touch(event: PointerEvent) {
   if @fingers.get(event.id) == some(under) { return }
   @fingers[event.id] = under
   match under {
-    some(note) => player.press(:pointer(event.id), note)
+    some(note) => player.strike(:pointer(event.id), note)
     none => player.release(:pointer(event.id))
   }
 }
@@ -43,7 +43,7 @@ fn lift(event: PointerEvent) {
 action tap(note: Note) {
   restart if running
 
-  player.press(:tap, note)
+  player.strike(:tap, note)
   await sleep(400ms)
   player.release(:tap)
 }

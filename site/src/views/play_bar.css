@@ -2,3 +2,5 @@
 p { flex: 1; margin: 0; text-align: center }
 .pace { color: var(--muted-foreground); font-variant-numeric: tabular-nums }
 .octave { display: flex; align-items: center; gap: 0.2rem; margin-left: auto; white-space: nowrap }
+.tune { min-width: 8.2rem }
+.hold { margin-left: 0.4rem; font-size: inherit }

@@ -4,10 +4,24 @@ import ../rules/note { Note, note_name, pitch }
 import ../rules/wave { Wave }
 import ../state/player
 import ../state/speaker
+import ../state/tune
 import ../state/voice
 
 pub view PlayBar() {
   <div class="play-bar">
+    <button class="primary small tune" on.click={tune.toggle()}>
+      <Icon name={if tune.is_playing { icons.square } else { icons.play }}/>
+      if tune.is_playing { "Stop the tune" } else { "Play a tune" }
+    </button>
+    <label class="hold">
+      <input
+        type="checkbox"
+        role="switch"
+        checked={player.is_holding}
+        on.change={player.toggle_hold()}
+      />
+      "Hold"
+    </label>
     if speaker.has_failed {
       <p class="danger" role="alert">
         "This browser couldn't start the sound. The page has to be served over https."
