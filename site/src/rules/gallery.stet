@@ -64,7 +64,7 @@ const trillium = Patch {
     Rod { color: :ruby, casing: :ink, radius: 110 },
   ]),
   orbit: Orbit { radius: 400 },
-  shaping: Shaping { melt: 45, attack: 50, release: 70, room: 60 },
+  shaping: Shaping { breath: 60, melt: 45, attack: 50, release: 70, room: 60 },
 }
 
 const aster = Patch {
@@ -77,5 +77,5 @@ const aster = Patch {
     Rod { color: :ink, radius: 38, distance: 845, angle: between },
   ]),
   orbit: Orbit { radius: 700, squeeze: 60, tilt: 60 },
-  shaping: Shaping { melt: 35, attack: 20, release: 50, room: 40 },
+  shaping: Shaping { breath: 35, melt: 35, attack: 20, release: 50, room: 40 },
 }

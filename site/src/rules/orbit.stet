@@ -1,6 +1,6 @@
 // The path that the point races round: a circle, or an ellipse once it's squeezed.
 import math { tau }
-import ./geometry { Point, Repeats, Spot, rim, wedge }
+import ./geometry { Point, Repeats, Spot, nearest, rim, wedge }
 
 pub const smallest_radius = 20
 pub const largest_radius = 980
@@ -39,6 +39,12 @@ pub fn Orbit.moved_to(self, target: Point) -> Orbit { @placed(target, @radius) }
 // An orbit that grows against the rim is pushed inward.
 pub fn Orbit.resized(self, radius: Int) -> Orbit {
   @placed(@center(), radius.clamp(smallest_radius, largest_radius))
+}
+
+// At a `depth` of 1 it has half its radius. It shrinks in place, so a centered orbit stays
+// centered.
+pub fn Orbit.shrunk(self, depth: F64) -> Orbit {
+  @resized(nearest(F64(@radius) * (1.0 - depth / 2.0)))
 }
 
 fn Orbit.placed(self, target: Point, radius: Radius) -> Orbit {

@@ -7,6 +7,7 @@ pub data Patch { flower: Flower, orbit: Orbit, shaping: Shaping = Shaping {} }
 
 // What's done to the wave on its way to the ear. Each is the position of a slider.
 pub data Shaping {
+  breath: Percent = 0,
   melt: Percent = 25,
   attack: Percent = 10,
   release: Percent = 35,

@@ -2,8 +2,10 @@
 import ../rules/spectrum
 import ../rules/tone { Tone }
 import ../rules/wave { Wave }
+import ./motion
 import ./studio
 
-pub live wave = Wave.traced(studio.flower, studio.orbit)
+pub live orbit = studio.orbit.shrunk(motion.exhaled * F64(studio.shaping.breath) / 100.0)
+pub live wave = Wave.traced(studio.flower, @orbit)
 pub live harmonics = spectrum.harmonics(@wave, studio.shaping.melt)
 pub live tone = Tone.of(@harmonics)

@@ -55,6 +55,10 @@ pub view Lighting() {
       <stop offset="0.6" stop-color="#140a32" stop-opacity="0"/>
       <stop offset="1" stop-color="#140a32" stop-opacity="0.24"/>
     </radialGradient>
+    <radialGradient id="halo">
+      <stop offset="0.2" stop-color="#ffe9b8" stop-opacity="0.9"/>
+      <stop offset="1" stop-color="#ffc94d" stop-opacity="0"/>
+    </radialGradient>
     <radialGradient id="depth">
       <stop offset="0.86" stop-color="#0a0620" stop-opacity="0"/>
       <stop offset="0.972" stop-color="#0a0620" stop-opacity="0.35"/>

@@ -1,6 +1,7 @@
 // The orbit's sliders.
 import icons { Icon }
 import ../rules/orbit { Orbit, largest_radius, smallest_radius, tightest_squeeze }
+import ../rules/patch { Shaping }
 import ../state/studio
 import ./slider { Slider, size_reading }
 
@@ -28,6 +29,12 @@ pub view OrbitPanel() {
     reading="{@now.tilt}°"
     most={359}
     on.slide={studio.adjust_orbit(Orbit { ..@now, tilt: value })}
+  />
+  <Slider
+    label="Breathe"
+    position={studio.shaping.breath}
+    reading="{studio.shaping.breath}%"
+    on.slide={studio.adjust_shaping(Shaping { ..studio.shaping, breath: value })}
   />
   <div class="pair">
     <button

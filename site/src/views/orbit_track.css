@@ -5,3 +5,6 @@
 .hub, .handle { fill: white; stroke: #1a1233; stroke-width: 8; stroke-linejoin: round }
 .handle { cursor: pointer }
 .handle:hover { fill: var(--glow) }
+
+.tail { fill: none; stroke: #ffc94d; stroke-linecap: round; stroke-linejoin: round; opacity: 0.6 }
+.comet { fill: white; stroke: #c77700; stroke-width: 6 }

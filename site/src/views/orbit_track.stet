@@ -24,3 +24,23 @@ pub view Handles(orbit: Orbit) {
 fn placement(orbit: Orbit, grip: Grip, degrees: Int) -> Text {
   "translate({grip.place(orbit).x} {grip.place(orbit).y}) rotate({degrees})"
 }
+
+// The racing point. Its tail is three lines of different lengths, which add up to a taper.
+pub view Comet(orbit: Orbit, share: F64) {
+  live head = orbit.point_at(share)
+
+  for part in 1..=3 {
+    <polyline
+      class="tail"
+      stroke-width={42 - 10 * part}
+      points={trail(orbit, share, 0.045 * F64(part))}
+    />
+  }
+  <circle fill="url(#halo)" cx={@head.x} cy={@head.y} r="85"/>
+  <circle class="comet" cx={@head.x} cy={@head.y} r="23"/>
+}
+
+fn trail(orbit: Orbit, share: F64, length: F64) -> Text {
+  points = List.filled_by(13, i => orbit.point_at(share - length * F64(i) / 12.0))
+  points.map(point => "{point.x.to_fixed(1)},{point.y.to_fixed(1)}").join(" ")
+}

@@ -1,9 +1,11 @@
 // The large slice in the middle of the page.
 import ../rules/geometry { rim }
 import ../state/hands
+import ../state/motion
 import ../state/studio
+import ../state/voice
 import ./glass { Glass }
-import ./orbit_track { Handles, Track }
+import ./orbit_track { Comet, Handles, Track }
 
 pub view Stage() {
   <div class="stage">
@@ -24,7 +26,8 @@ pub view Stage() {
         on.keydown={hands.press_key(event)}
       >
         <Handles orbit={studio.orbit}/>
-        <Track orbit={studio.orbit}/>
+        <Track orbit={voice.orbit}/>
+        for note, share in motion.points key note { <Comet orbit={voice.orbit} share={share}/> }
       </svg>
     </div>
   </div>

@@ -3,3 +3,4 @@
 .bands { opacity: 0.88 }
 .cycle-mark { stroke: #ffffff50; stroke-width: 0.7; stroke-dasharray: 2 3 }
 .heard { fill: none; stroke: white; stroke-width: 1.1; stroke-linejoin: round }
+.playhead { stroke: var(--glow); stroke-width: 1.6 }

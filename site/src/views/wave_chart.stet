@@ -2,6 +2,7 @@
 import ../rules/color { Color, tallest }
 import ../rules/tone { Tone }
 import ../rules/wave { Band, Wave }
+import ../state/motion
 import ../state/voice
 
 const chart_width = 360.0
@@ -31,6 +32,9 @@ pub view WaveChart() {
         <line class="cycle-mark" x1={x} x2={x} y1="-54" y2="54"/>
       }
       <polyline class="heard" points={heard_line(voice.wave, voice.tone)}/>
+      for note, share in motion.points key note {
+        <line class="playhead" x1={x_of(share)} x2={x_of(share)} y1="-54" y2="54"/>
+      }
     </svg>
   </section>
 }
