@@ -7,6 +7,7 @@ import ./views/keyboard { Keyboard }
 import ./views/orbit_panel { OrbitPanel }
 import ./views/overtone_chart { OvertoneChart }
 import ./views/play_bar { PlayBar }
+import ./views/shaping_panel { ShapingPanel }
 import ./views/shelf { Shelf }
 import ./views/stage { Stage }
 import ./views/wave_chart { WaveChart }
@@ -30,6 +31,7 @@ view Page() {
       <div class="readouts">
         <WaveChart/>
         <OvertoneChart/>
+        <ShapingPanel/>
       </div>
     </main>
     <footer>

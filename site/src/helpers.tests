@@ -3,12 +3,14 @@ import test_tabs { BrowserTab, css }
 import ./rules/note { note_name }
 import ./rules/synth { Command }
 import ./rules/tone { Tone }
+import ./state/mixer { Levels }
 import ./state/speaker { Speaker }
 
 pub data FakeSpeaker {}
 
 pub FakeSpeaker is Speaker {
   fn send(self, _command: Command) {}
+  fn mix(self, _levels: Levels) {}
 }
 
 // The notes that the speaker has been told to play, and not yet to stop.

@@ -2,6 +2,7 @@
 import ./flower { Flower }
 import ./orbit { Orbit }
 import ./spectrum { Percent }
+import ./synth { Envelope }
 
 pub data Patch { flower: Flower, orbit: Orbit, shaping: Shaping = Shaping {} }
 
@@ -12,4 +13,12 @@ pub data Shaping {
   attack: Percent = 10,
   release: Percent = 35,
   room: Percent = 30,
+}
+
+// The curves give most of each slider to the short times, where a small change is easily heard.
+pub fn Shaping.envelope(self) -> Envelope {
+  Envelope {
+    attack: 0.003 + 1.5 * (F64(@attack) / 100.0).powi(3),
+    release: 0.03 + 3.0 * (F64(@release) / 100.0).powi(2),
+  }
 }

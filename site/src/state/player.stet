@@ -2,7 +2,10 @@
 import ../rules/held { Held, Holder, changes }
 import ../rules/note { Note }
 import ../rules/piano
+import ../rules/spectrum { Percent }
+import ./mixer { Levels }
 import ./speaker { Speaker }
+import ./studio
 import ./voice
 
 pub const lowest_octave = 2
@@ -12,6 +15,7 @@ var down = Held()
 var has_played = false
 
 pub var octave = 4
+pub var volume: Percent = 80
 pub var is_holding = false
 pub var latest_note: Note = 60
 
@@ -65,6 +69,8 @@ fn change(make_change: pure fn(edit Held)) {
   for command in changes(before, @down.notes()) { Speaker.send(command) }
 }
 
+pub fn set_volume(volume: Percent) { @volume = volume }
+
 pub fn shift_octave(by: Int) {
   @octave = (@octave + by).clamp(lowest_octave, highest_octave)
 }
@@ -100,4 +106,15 @@ task send_tone {
   restart on voice.harmonics
 
   Speaker.send(:tone(voice.tone))
+}
+
+task send_shaping {
+  run while @has_played
+  restart on studio.shaping, @volume
+
+  Speaker.send(:envelope(studio.shaping.envelope()))
+  Speaker.mix(Levels {
+    room: F64(studio.shaping.room) / 100.0,
+    volume: (F64(@volume) / 100.0).powi(2),
+  })
 }

@@ -123,3 +123,19 @@ test "Escape stops the tune and the held notes" {
   wait(1s)
   expect sounding().is_empty() and tab.is_visible("Play a tune")
 }
+
+test "the voice's sliders reach the speaker, and say what they've set" {
+  tab = open_tab("/")
+  tab.type("Attack", "100")
+  tab.key_down("a")
+  unmelted = heard_tone()
+  for (label, position) in [("Melt", "80"), ("Room", "60"), ("Volume", "50"), ("Release", "50")] {
+    tab.type(label, position)
+  }
+
+  expect tab.texts(css("[aria-label=Voice] .reading")) == ["80%", "60%", "1.5 s", "780 ms"]
+  expect heard_tone() != unmelted
+  expect Speaker.mix.calls.last()?.args.levels == Levels { room: 0.6, volume: 0.25 }
+  some(:envelope(sent)) = Speaker.send.calls.last()?.args.command else panic("no envelope was sent")
+  expect sent.attack.is_near(1.503, 1e-9) and sent.release.is_near(0.78, 1e-9)
+}

@@ -2,15 +2,18 @@
 import browser
 import sound
 import ../rules/synth { Command, Synth }
+import ./mixer { Levels, Mixer }
 
 pub port Speaker {
   send(command: Command)
+  mix(levels: Levels)
 }
 
 pub data BrowserSpeaker {}
 
 pub BrowserSpeaker is Speaker {
   fn send(self, command: Command) { post(command) }
+  fn mix(self, levels: Levels) { set_levels(levels) }
 }
 
 pub var has_failed = false
@@ -20,6 +23,14 @@ var audio: AudioContext? = none
 
 // The commands that the audio thread hasn't been given yet.
 var outbox: List<Command> = []
+
+var mixing: Mixer? = none
+var wanted_levels = Levels {}
+
+fn set_levels(levels: Levels) {
+  @wanted_levels = levels
+  if @mixing is some(mixing) { mixing.set(levels) }
+}
 
 fn post(command: Command) {
   if not window.supports("AudioContext") { @has_failed = true }
@@ -52,7 +63,7 @@ task deliver {
     return
   }
 
-  node.connect(context.destination)
+  @mixing = Mixer(context, node, @wanted_levels)
   loop {
     await until not @outbox.is_empty()
     commands = replace(edit @outbox, [])

@@ -4,3 +4,5 @@ p { flex: 1; margin: 0; text-align: center }
 .octave { display: flex; align-items: center; gap: 0.2rem; margin-left: auto; white-space: nowrap }
 .tune { min-width: 8.2rem }
 .hold { margin-left: 0.4rem; font-size: inherit }
+.volume { display: flex; align-items: center; gap: 0.4rem }
+.volume input { width: 6rem }

@@ -48,6 +48,17 @@ pub view PlayBar() {
         <Icon name={icons.plus}/>
       </button>
     </div>
+    <div class="volume wide-only">
+      <Icon name={if player.volume == 0 { icons.volume_x } else { icons.volume_2 }}/>
+      <input
+        type="range"
+        aria-label="Volume"
+        min="0"
+        max="100"
+        value={player.volume}
+        on.input={player.set_volume(value)}
+      />
+    </div>
   </div>
 }
 
