@@ -37,6 +37,8 @@ body {
   background: var(--background);
 }
 
+.toolbar { display: flex; flex: none; gap: 0.15rem }
+
 h1 { flex: none; margin: 0; font: italic 500 1.9rem / 1 var(--font-serif) }
 
 h1 small {

@@ -1,4 +1,5 @@
 // A synthesizer whose wave is whatever an orbit crosses on a slice of millefiori glass.
+import widgets/tooltips { Tooltips }
 import ./state/commands
 import ./state/player
 import ./state/speaker { BrowserSpeaker, Speaker }
@@ -10,6 +11,7 @@ import ./views/play_bar { PlayBar }
 import ./views/shaping_panel { ShapingPanel }
 import ./views/shelf { Shelf }
 import ./views/stage { Stage }
+import ./views/toolbar { Toolbar }
 import ./views/wave_chart { WaveChart }
 
 with Speaker = BrowserSpeaker {}
@@ -24,6 +26,7 @@ view Page() {
     <header>
       <h1>"Glass Flower " <small>"Synthesizer"</small></h1>
       <Shelf/>
+      <Toolbar/>
     </header>
     <main>
       <Stage/>
@@ -38,5 +41,6 @@ view Page() {
       <PlayBar/>
       <Keyboard/>
     </footer>
+    <Tooltips/>
   </div>
 }

@@ -1,16 +1,20 @@
 // The page's keyboard shortcuts.
 import widgets/shortcuts { Command }
+import ./hands
 import ./player
+import ./studio
 import ./tune
 
-pub type Action = octave_down | octave_up | hold | tune | stop
+pub type Action = octave_down | octave_up | hold | tune | stop | undo | redo
 
 pub const all: List<Command<Action>> = [
   Command { id: :octave_down, label: "Octave down", keys: "z" },
   Command { id: :octave_up, label: "Octave up", keys: "x" },
   Command { id: :hold, label: "Hold notes", keys: "c" },
   Command { id: :tune, label: "Play or stop the tune", keys: "v" },
-  Command { id: :stop, label: "Stop every note", keys: "escape" },
+  Command { id: :stop, label: "Cancel a drag, or stop every note", keys: "escape" },
+  Command { id: :undo, label: "Undo", keys: "mod+z" },
+  Command { id: :redo, label: "Redo", keys: "mod+shift+z" },
 ]
 
 var listener = shortcuts.Listener()
@@ -21,12 +25,15 @@ pub fn key_down(event: KeyEvent) {
   if @listener.press(event, all) is some(action) and not event.repeat { run(action) }
 }
 
-fn run(action: Action) {
+pub fn run(action: Action) {
   match action {
     :octave_down => player.shift_octave(-1)
     :octave_up => player.shift_octave(1)
     :hold => player.toggle_hold()
     :tune => tune.toggle()
+    :stop | :undo | :redo if hands.is_dragging => hands.cancel()
+    :undo => studio.step_back()
+    :redo => studio.step_forward()
     :stop => {
       tune.stop()
       player.release_all()

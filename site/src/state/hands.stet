@@ -29,6 +29,7 @@ pub fn press(event: PointerEvent) {
     return
   }
 
+  studio.settle()
   reach = if event.touch { finger_reach } else { mouse_reach }
   pick_up_orbit(point_of(event), reach * units_per_pixel(event))
 }
@@ -53,18 +54,30 @@ pub fn lift(event: PointerEvent) {
   if @pointers.count() == 0 { let_go() }
 }
 
-pub fn interrupt(event: PointerEvent) {
-  @pointers.cancel(event)
+// Puts back whatever was being dragged.
+pub fn cancel() {
+  @pointers = gestures.Pointers.new()
+  studio.revert()
   let_go()
 }
 
 fn let_go() {
   @drag = none
+  studio.settle()
   player.release(:audition)
+}
+
+// Neither the wheel nor a run of arrow keys says when it's done, so a pause ends the step.
+action settle_soon() {
+  restart if running
+
+  await sleep(500ms)
+  if not @is_dragging { studio.settle() }
 }
 
 pub fn turn_wheel(event: PointerEvent) {
   event.prevent_default()
+  settle_soon()
   growth = F64(studio.orbit.radius) * (gestures.wheel(event, always_zooms: true).scale - 1.0)
 
   // Rounding away from zero lets a trackpad's small turns move a small orbit.
@@ -77,6 +90,7 @@ pub fn press_key(event: KeyEvent) {
   if event.ctrl or event.meta or event.alt { return }
   direction = direction_of(event.key) else return
   event.prevent_default()
+  settle_soon()
   shift = direction * (if event.shift { 50.0 } else { 10.0 })
   studio.adjust_orbit(studio.orbit.moved_to(studio.orbit.center() + shift))
 }

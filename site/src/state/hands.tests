@@ -1,4 +1,4 @@
-import test_tabs { open_tab }
+import test_tabs { open_tab, wait }
 import ../helpers { FakeSpeaker, drawn_orbit, heard_tone, lap_summary, pull, sounding }
 import ./speaker { Speaker }
 
@@ -62,4 +62,35 @@ test "the arrow keys move the orbit, and the wheel sizes it" {
   expect drawn_orbit(tab) == "translate(10 -50) rotate(0) 480 by 480"
   tab.scroll_by("The slice", 0.0, 100.0)
   expect 300.0 < helpers.number(tab, ".track", "ry") < 480.0
+}
+
+test "a whole drag is one step to undo" {
+  tab = open_tab("/")
+  pull(tab, (0.0, 0.0), (200.0, 0.0))
+  tab.point_at("The slice", 300.0, 100.0)
+  tab.pointer_up()
+  tab.click("Undo")
+  expect drawn_orbit(tab) == "translate(0 0) rotate(0) 480 by 480" and tab.is_disabled("Undo")
+  tab.click("Redo")
+  expect drawn_orbit(tab) == "translate(300 100) rotate(0) 480 by 480"
+}
+
+test "Escape or Undo in the middle of a drag takes back that drag, and nothing else" {
+  tab = open_tab("/")
+  tab.press_in("The slice", "down")
+  pull(tab, (0.0, 0.0), (200.0, 0.0))
+  wait(1s)
+  tab.press(each("escape", "ctrl+z"))
+  tab.point_at("The slice", 300.0, 100.0)
+  tab.pointer_up()
+  expect drawn_orbit(tab) == "translate(0 10) rotate(0) 480 by 480" and sounding().is_empty()
+}
+
+test "an interrupted touch puts the orbit back" {
+  tab = open_tab("/")
+  tab.finger_down("The slice", 0.0, 0.0)
+  tab.finger_move("The slice", 300.0, 0.0)
+  tab.cancel_touch()
+  expect drawn_orbit(tab) == "translate(0 0) rotate(0) 480 by 480"
+  expect sounding().is_empty() and tab.is_disabled("Undo")
 }

@@ -1,14 +1,50 @@
-// The patch that's being worked on.
+// The patch that's being worked on. A drag or a slider adjusts it many times and then settles it,
+// which makes one step to undo.
+import extra/undo { History }
 import ../rules/gallery
 import ../rules/orbit { Orbit }
 import ../rules/patch { Patch, Shaping }
 
 pub var patch: Patch = gallery.lotus
+var settled: Patch = @patch
+var history = History<Patch>.new()
 
 pub live flower = @patch.flower
 pub live orbit = @patch.orbit
 pub live shaping = @patch.shaping
 
-pub fn change(patch: Patch) { @patch = patch }
+pub live can_undo = @patch != @settled or @history.can_undo()
+pub live can_redo = @patch == @settled and @history.can_redo()
+
 pub fn adjust_orbit(orbit: Orbit) { @patch.orbit = orbit }
 pub fn adjust_shaping(shaping: Shaping) { @patch.shaping = shaping }
+
+pub fn settle() {
+  if @patch == @settled { return }
+  @history.record(@settled)
+  @settled = @patch
+}
+
+// Takes back the adjustments that haven't been settled.
+pub fn revert() { @patch = @settled }
+
+// Makes a step of its own.
+pub fn change(patch: Patch) {
+  settle()
+  @patch = patch
+  settle()
+}
+
+pub fn change_orbit(orbit: Orbit) { change(Patch { ..@patch, orbit }) }
+
+pub fn step_back() {
+  settle()
+  @history.undo(edit @settled)
+  revert()
+}
+
+pub fn step_forward() {
+  settle()
+  @history.redo(edit @settled)
+  revert()
+}

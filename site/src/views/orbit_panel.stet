@@ -39,11 +39,11 @@ pub view OrbitPanel() {
   <div class="pair">
     <button
       disabled={@now.is_centered()}
-      on.click={studio.adjust_orbit(Orbit { ..@now, x: 0, y: 0 })}
+      on.click={studio.change_orbit(Orbit { ..@now, x: 0, y: 0 })}
     >
       <Icon name={icons.crosshair}/>"Center"
     </button>
-    <button disabled={@now.is_round()} on.click={studio.adjust_orbit(Orbit { ..@now, squeeze: 0 })}>
+    <button disabled={@now.is_round()} on.click={studio.change_orbit(Orbit { ..@now, squeeze: 0 })}>
       <Icon name={icons.circle}/>"Round"
     </button>
   </div>

@@ -1,4 +1,6 @@
-// A labeled slider, with its value in words beside the label.
+import ../state/studio
+
+// A slider for part of the patch, which it settles when it's let go.
 pub view Slider(
   label: Str,
   position: Int,
@@ -18,6 +20,7 @@ pub view Slider(
       max={most}
       value={position}
       on.input={on.slide(value)}
+      on.change={studio.settle()}
     />
   </label>
 }

@@ -21,7 +21,7 @@ pub view Stage() {
         on.pointerdown={hands.press(event)}
         on.pointermove={hands.move(event)}
         on.pointerup={hands.lift(event)}
-        on.pointercancel={hands.interrupt(event)}
+        on.pointercancel={hands.cancel()}
         on.wheel={hands.turn_wheel(event)}
         on.keydown={hands.press_key(event)}
       >
