@@ -56,9 +56,14 @@ main {
   gap: 1rem;
 }
 
-.tools, .readouts { overflow-y: auto; scrollbar-width: thin }
-.tools { grid-area: tools }
-.readouts { display: grid; grid-area: readouts; gap: 0.6rem }
+.tools, .readouts { display: grid; gap: 0.6rem; overflow-y: auto; scrollbar-width: thin }
+.tools { grid-area: tools; grid-template: 1fr auto / minmax(0, 1fr) }
+.readouts { grid-area: readouts }
+
+[role="tablist"] { margin: 0 }
+[role="tabpanel"] { display: grid; gap: 0.55rem; margin: 0; padding: 0.2rem 0 0 }
+[role="tabpanel"] > * { margin: 0 }
+.toasts { --toasts-inset: 5rem 1rem auto auto }
 
 .panel {
   display: flex;
@@ -75,4 +80,5 @@ main {
 .panel p { margin: 0; color: var(--muted-foreground); font-size: 0.8rem }
 
 .chart { width: 100%; height: auto; border-radius: 0.5rem; background: var(--well) }
+.pair > button { margin-top: 0.25rem }
 .pair { display: grid; grid-template-columns: 1fr 1fr; gap: 0.5rem 0.8rem }

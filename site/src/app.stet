@@ -1,17 +1,18 @@
 // A synthesizer whose wave is whatever an orbit crosses on a slice of millefiori glass.
+import widgets/toasts { ToastList }
 import widgets/tooltips { Tooltips }
 import ./state/commands
 import ./state/player
 import ./state/speaker { BrowserSpeaker, Speaker }
 import ./views/glass { Lighting }
 import ./views/keyboard { Keyboard }
-import ./views/orbit_panel { OrbitPanel }
 import ./views/overtone_chart { OvertoneChart }
 import ./views/play_bar { PlayBar }
 import ./views/shaping_panel { ShapingPanel }
 import ./views/shelf { Shelf }
 import ./views/stage { Stage }
 import ./views/toolbar { Toolbar }
+import ./views/tools { Tools }
 import ./views/wave_chart { WaveChart }
 
 with Speaker = BrowserSpeaker {}
@@ -30,7 +31,7 @@ view Page() {
     </header>
     <main>
       <Stage/>
-      <section class="panel tools" aria-label="Tools"><OrbitPanel/></section>
+      <Tools/>
       <div class="readouts">
         <WaveChart/>
         <OvertoneChart/>
@@ -42,5 +43,6 @@ view Page() {
       <Keyboard/>
     </footer>
     <Tooltips/>
+    <ToastList/>
   </div>
 }

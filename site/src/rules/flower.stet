@@ -39,6 +39,13 @@ pub fn Flower.add(edit self, rod: Rod) -> Int? {
   none
 }
 
+pub fn Flower.rod(self, id: Int) -> Rod? { @layers.first_where(layer => layer.id == id)?.rod }
+
+pub fn Flower.set_rod(edit self, id: Int, rod: Rod) {
+  at = @layers.find_where(layer => layer.id == id) else return
+  @layers[at].rod = rod
+}
+
 pub fn Flower.color_at(self, spot: Spot) -> Color {
   folded = spot.folded()
   front = @layer_at(folded) else return @ground

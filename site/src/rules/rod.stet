@@ -2,8 +2,12 @@
 import ./color { Color }
 import ./geometry { Distance, Point, Repeats, Spot, radians, wedge }
 
-pub type Radius = Int where 15 <= it <= 900
-pub type Stretch = Int where 100 <= it <= 400
+pub const thinnest = 15
+pub const thickest = 900
+pub const longest_stretch = 400
+
+pub type Radius = Int where thinnest <= it <= thickest
+pub type Stretch = Int where 100 <= it <= longest_stretch
 pub type Angle = Int where 0 <= it < wedge
 
 // The share of a cased rod's width that is its core.

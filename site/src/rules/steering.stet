@@ -1,6 +1,7 @@
-// What a drag does to the orbit.
-import ./geometry { Point, nearest }
+// What a drag does to the orbit, or to a rod.
+import ./geometry { Point, Repeats, nearest, radians, rim, wedge }
 import ./orbit { Orbit, largest_radius, smallest_radius, tightest_squeeze }
+import ./rod { Rod }
 
 // The handles stand off from the orbit, so that even the smallest can be held by its body.
 pub const stalk_length = 60.0
@@ -8,6 +9,7 @@ pub const stalk_length = 60.0
 // Symmetry needs the exact middle and an exact circle, which no hand could hit without help.
 const center_snap = 35.0
 const round_snap = 3
+const spoke_snap = 14.0
 
 pub fn snapped(point: Point) -> Point {
   if point.length() < center_snap { Point {} } else { point }
@@ -63,6 +65,25 @@ fn squeezed_to(orbit: Orbit, arm: Point) -> Orbit {
   width = arm.x * axis.x + arm.y * axis.y - stalk_length
   squeeze = nearest(100.0 - 100.0 * width / F64(orbit.radius))
   Orbit { ..orbit, squeeze: if squeeze <= round_snap { 0 } else { min(squeeze, tightest_squeeze) } }
+}
+
+// Moves a rod so that one of its copies is at `point`. It snaps to the spokes, which are half a
+// wedge apart.
+pub fn rod_moved_to(rod: Rod, point: Point, repeats: Repeats) -> Rod {
+  spot = snapped(point).spot(repeats)
+  spoke = (spot.angle + wedge / 4).floor_div(wedge / 2) * (wedge / 2)
+  is_near_spoke = radians(spot.angle - spoke, repeats).abs() * spot.distance < spoke_snap
+  angle = if is_near_spoke { spoke } else { spot.angle }
+  Rod { ..rod, distance: min(nearest(spot.distance), rim), angle: angle.floor_mod(wedge) }
+}
+
+// Up is away from the middle, and right is clockwise.
+pub fn rod_nudged(rod: Rod, shift: Point) -> Rod {
+  Rod {
+    ..rod,
+    distance: (rod.distance - nearest(shift.y)).clamp(0, rim),
+    angle: (rod.angle + nearest(shift.x) * wedge / 600).floor_mod(wedge),
+  }
 }
 
 test "each handle can be picked up, and so can the body of any orbit" (orbit: Orbit, grip: Grip) {

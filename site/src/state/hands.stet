@@ -1,7 +1,8 @@
 // What the pointer, fingers and arrow keys do on the slice.
 import extra/gestures
 import ../rules/geometry { Point, nearest, rim }
-import ../rules/steering { Drag, grip_at, snapped }
+import ../rules/steering { Drag, grip_at, rod_moved_to, rod_nudged, snapped }
+import ./bench
 import ./player
 import ./studio
 
@@ -9,10 +10,13 @@ import ./studio
 const mouse_reach = 12.0
 const finger_reach = 22.0
 
-var pointers = gestures.Pointers.new()
-var drag: Drag? = none
+// A rod's `place` is where the hand would have the copy that it picked up.
+type Carried = orbit(Drag) | rod(id: Int, place: Point)
 
-pub live is_dragging = @drag is not none
+var pointers = gestures.Pointers.new()
+var carried: Carried? = none
+
+pub live is_dragging = @carried is not none
 
 fn units_per_pixel(event: PointerEvent) -> F64 { F64(2 * rim) / event.width }
 
@@ -25,28 +29,54 @@ pub fn press(event: PointerEvent) {
   @pointers.press(event)
   if @pointers.count() > 1 {
     // A second finger makes it a pinch, whatever the first was holding.
-    if @drag is not none { @drag = Drag(studio.orbit, :body) }
+    if @carried is some(:orbit(_)) { @carried = :orbit(Drag(studio.orbit, :body)) }
     return
   }
 
   studio.settle()
   reach = if event.touch { finger_reach } else { mouse_reach }
-  pick_up_orbit(point_of(event), reach * units_per_pixel(event))
+  match bench.tool {
+    :orbit => pick_up_orbit(point_of(event), reach * units_per_pixel(event))
+    :add_rods => add_rod(point_of(event))
+  }
 }
 
 // A press that's away from the orbit brings it there.
 fn pick_up_orbit(point: Point, reach: F64) {
   grip = grip_at(studio.orbit, point, reach)
   if grip is none { studio.adjust_orbit(studio.orbit.moved_to(snapped(point))) }
-  @drag = Drag(studio.orbit, grip else :body)
+  @carried = :orbit(Drag(studio.orbit, grip else :body))
   player.audition()
 }
 
+fn add_rod(point: Point) {
+  aim_next_rod(point)
+  if bench.add_next_rod() is some(id) { @carried = :rod(id, point) }
+}
+
+fn aim_next_rod(point: Point) {
+  bench.prepare(rod_moved_to(bench.next_rod, point, studio.flower.repeats))
+}
+
 pub fn move(event: PointerEvent) {
+  if bench.tool == :add_rods { aim_next_rod(point_of(event)) }
   motion = @pointers.move(event) else return
   shift = Point { x: motion.dx, y: motion.dy } * units_per_pixel(event)
-  orbit = studio.orbit
-  if edit @drag is some(drag) { studio.adjust_orbit(drag.follow(orbit, shift, motion.scale)) }
+  match @carried else return {
+    :orbit(drag) => carry_orbit(drag, shift, motion.scale)
+    :rod(id, place) => carry_rod(id, place + shift)
+  }
+}
+
+fn carry_orbit(take drag: Drag, shift: Point, scale: F64) {
+  studio.adjust_orbit(drag.follow(studio.orbit, shift, scale))
+  @carried = :orbit(drag)
+}
+
+fn carry_rod(id: Int, place: Point) {
+  rod = studio.flower.rod(id) else return
+  bench.adjust_rod(id, rod_moved_to(rod, place, studio.flower.repeats))
+  @carried = :rod(id, place)
 }
 
 pub fn lift(event: PointerEvent) {
@@ -62,7 +92,7 @@ pub fn cancel() {
 }
 
 fn let_go() {
-  @drag = none
+  @carried = none
   studio.settle()
   player.release(:audition)
 }
@@ -88,11 +118,19 @@ pub fn turn_wheel(event: PointerEvent) {
 
 pub fn press_key(event: KeyEvent) {
   if event.ctrl or event.meta or event.alt { return }
+  if event.key == "Enter" and bench.tool == :add_rods and not event.repeat {
+    _ = bench.add_next_rod()
+    studio.settle()
+  }
+
   direction = direction_of(event.key) else return
   event.prevent_default()
   settle_soon()
   shift = direction * (if event.shift { 50.0 } else { 10.0 })
-  studio.adjust_orbit(studio.orbit.moved_to(studio.orbit.center() + shift))
+  match bench.tool {
+    :orbit => studio.adjust_orbit(studio.orbit.moved_to(studio.orbit.center() + shift))
+    :add_rods => bench.prepare(rod_nudged(bench.next_rod, shift))
+  }
 }
 
 table direction_of(key: Str) -> Point? {

@@ -1,6 +1,7 @@
 // The patch that's being worked on. A drag or a slider adjusts it many times and then settles it,
 // which makes one step to undo.
 import extra/undo { History }
+import ../rules/flower { Flower }
 import ../rules/gallery
 import ../rules/orbit { Orbit }
 import ../rules/patch { Patch, Shaping }
@@ -15,6 +16,10 @@ pub live shaping = @patch.shaping
 
 pub live can_undo = @patch != @settled or @history.can_undo()
 pub live can_redo = @patch == @settled and @history.can_redo()
+
+pub fn adjust_flower<R: Owned>(adjust: pure fn(edit Flower) -> R) -> R {
+  adjust(edit @patch.flower)
+}
 
 pub fn adjust_orbit(orbit: Orbit) { @patch.orbit = orbit }
 pub fn adjust_shaping(shaping: Shaping) { @patch.shaping = shaping }
@@ -35,6 +40,7 @@ pub fn change(patch: Patch) {
   settle()
 }
 
+pub fn change_flower(flower: Flower) { change(Patch { ..@patch, flower }) }
 pub fn change_orbit(orbit: Orbit) { change(Patch { ..@patch, orbit }) }
 
 pub fn step_back() {

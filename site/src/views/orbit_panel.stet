@@ -8,6 +8,9 @@ import ./slider { Slider, size_reading }
 pub view OrbitPanel() {
   live now = studio.orbit
 
+  <p>
+    "Play a key, and drag the white ring across the glass. Its round handle sizes it, and its diamond squeezes it."
+  </p>
   <Slider
     label="Size"
     position={@now.radius}

@@ -21,4 +21,15 @@
 }
 
 .surface:focus:not(:focus-visible) { outline: none }
+.for-add_rods { cursor: crosshair }
 .dragging { cursor: grabbing }
+
+.spoke { stroke: #ffffff55; stroke-width: 3; stroke-dasharray: 10 14 }
+
+.preview { opacity: 0; pointer-events: none; clip-path: circle(1000px at 0 0) view-box }
+.surface:is(:hover, :focus-visible):not(.dragging) .preview { opacity: 0.7 }
+
+/* A touch screen goes on hovering where it was last touched. */
+@media (hover: none) {
+  .preview { display: none }
+}

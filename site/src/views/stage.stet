@@ -1,10 +1,11 @@
 // The large slice in the middle of the page.
 import ../rules/geometry { rim }
+import ../state/bench
 import ../state/hands
 import ../state/motion
 import ../state/studio
 import ../state/voice
-import ./glass { Glass }
+import ./glass { Copies, Glass }
 import ./orbit_track { Comet, Handles, Track }
 
 pub view Stage() {
@@ -12,7 +13,7 @@ pub view Stage() {
     <div class="slice">
       <Glass flower={studio.flower} aria-hidden="true"/>
       <svg
-        class="surface"
+        class="surface for-{bench.tool.name}"
         viewBox="{-rim} {-rim} {2 * rim} {2 * rim}"
         class.dragging={hands.is_dragging}
         role="application"
@@ -25,10 +26,30 @@ pub view Stage() {
         on.wheel={hands.turn_wheel(event)}
         on.keydown={hands.press_key(event)}
       >
-        <Handles orbit={studio.orbit}/>
+        match bench.tool {
+          :orbit => <Handles orbit={studio.orbit}/>
+          :add_rods => {
+            <Spokes/>
+            <g class="preview"><Copies rod={bench.next_rod} repeats={studio.flower.repeats}/></g>
+          }
+        }
         <Track orbit={voice.orbit}/>
         for note, share in motion.points key note { <Comet orbit={voice.orbit} share={share}/> }
       </svg>
     </div>
   </div>
+}
+
+// The lines that a rod snaps to.
+view Spokes() {
+  live repeats = studio.flower.repeats
+
+  for spoke in 0..@repeats {
+    <line
+      class="spoke"
+      y1={-rim}
+      y2={rim}
+      transform="rotate({180.0 * F64(spoke) / F64(@repeats)})"
+    />
+  }
 }
