@@ -82,3 +82,8 @@ main {
 .chart { width: 100%; height: auto; border-radius: 0.5rem; background: var(--well) }
 .pair > button { margin-top: 0.25rem }
 .pair { display: grid; grid-template-columns: 1fr 1fr; gap: 0.5rem 0.8rem }
+
+.layers { gap: 0.25rem }
+.layers > li { gap: 0; padding: 0; background: var(--well) }
+.layer { display: grid; padding: 0.25rem; border-radius: 0.45rem; background: none }
+.layer[aria-pressed="true"] { box-shadow: inset 0 0 0 2px var(--glow) }

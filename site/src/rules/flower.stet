@@ -46,6 +46,20 @@ pub fn Flower.set_rod(edit self, id: Int, rod: Rod) {
   @layers[at].rod = rod
 }
 
+pub fn Flower.remove(edit self, id: Int) {
+  claim every layer in @layers { layer.id != id }
+
+  at = @layers.find_where(layer => layer.id == id) else return
+  _ = @layers.remove(at)
+}
+
+// Moves a rod to another place in the order from back to front.
+pub fn Flower.restack(edit self, id: Int, to: Size) {
+  from = @layers.find_where(layer => layer.id == id) else return
+  layer = @layers.remove(from)
+  @layers.insert(min(to, @layers.size), layer)
+}
+
 pub fn Flower.color_at(self, spot: Spot) -> Color {
   folded = spot.folded()
   front = @layer_at(folded) else return @ground

@@ -37,6 +37,12 @@ pub fn Rod.copies(self, repeats: Repeats) -> List<Int> {
   List.filled_by(if @is_centered() { 1 } else { repeats }, i => @angle + i * wedge)
 }
 
+// The middle of the copy that's nearest to a spot.
+pub fn Rod.copy_nearest(self, spot: Spot) -> Spot {
+  wedges = (spot.angle - @angle + wedge / 2).floor_div(wedge)
+  Spot { distance: F64(@distance), angle: @angle + wedges * wedge }
+}
+
 // From a petal's middle to its tip. It never stretches past the flower's middle, so a centered rod
 // is round, and looks the same from every wedge.
 pub fn Rod.half_length(self) -> Int {

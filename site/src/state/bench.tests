@@ -58,3 +58,54 @@ test "a full bundle says so" {
   expect rod_count(tab) == 40
   expect tab.is_visible("The bundle is full, at 40 rods. Remove one to make room.")
 }
+
+test "dragging any copy of a rod moves all six" {
+  tab = open_tab("/")
+  tab.click("Edit rods")
+  drag(tab, (20.0, 900.0), (20.0, 705.0))
+  expect copies(tab, 4)
+    == [0, 60, 120, 180, 240, 300].map(turn => "rotate({turn}) translate(0 -700)")
+  expect tab.count(css(".selection path")) == 6
+  tab.press("shift+down")
+  tab.press("right")
+  expect copies(tab, 4)[0] == "rotate(1) translate(0 -650)"
+}
+
+test "a press picks the rod in front without moving it, and a press on the ground picks none" {
+  tab = open_tab("/")
+  tab.click("Edit rods")
+  drag(tab, (50.0, 500.0), (50.0, 500.0))
+  expect tab.is_checked("Color: Ruby") and tab.value("Width") == "175" and tab.is_disabled("Undo")
+  drag(tab, (940.0, 0.0), (940.0, 0.0))
+  tab.press("delete")
+  expect tab.count(css(".selection")) == 0 and rod_count(tab) == 6
+}
+
+test "a rod is recolored and removed with all its copies, and each can be undone" {
+  tab = open_tab("/")
+  tab.click("Edit rods")
+  tab.click("Rod 3, ruby cased in pearl")
+  tab.click("Casing: None")
+  tab.click("Color: Amber")
+  expect paint(tab, 3, "body") == "#f7ad26"
+  tab.click("Remove all 6 copies")
+  expect rod_count(tab) == 5 and copies(tab, 3)[0] == "rotate(0) translate(0 -895)"
+  tab.click("Undo")
+  tab.click("Undo")
+  expect paint(tab, 3, "body") == "#e02a4f" and tab.is_checked("Color: Ruby")
+}
+
+test "a wide rod that's brought to the front hides the others from the orbit" {
+  tab = open_tab("/")
+  tab.click("Edit rods")
+  tab.drag("Rod 1, ink", "Rod 5, amber cased in cobalt")
+  expect lap_summary(tab) == "Silent: it's all ink" and rod_count(tab) == 6
+}
+
+test "an empty flower has nothing to edit" {
+  tab = open_tab("/")
+  tab.click("Clear")
+  tab.click("Edit rods")
+  tab.press_in("The slice", "up")
+  expect tab.is_visible("There are no rods to edit yet. Add some first.")
+}

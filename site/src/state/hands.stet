@@ -38,6 +38,7 @@ pub fn press(event: PointerEvent) {
   match bench.tool {
     :orbit => pick_up_orbit(point_of(event), reach * units_per_pixel(event))
     :add_rods => add_rod(point_of(event))
+    :edit_rods => pick_up_rod(point_of(event))
   }
 }
 
@@ -52,6 +53,16 @@ fn pick_up_orbit(point: Point, reach: F64) {
 fn add_rod(point: Point) {
   aim_next_rod(point)
   if bench.add_next_rod() is some(id) { @carried = :rod(id, point) }
+}
+
+fn pick_up_rod(point: Point) {
+  repeats = studio.flower.repeats
+  spot = point.spot(repeats)
+  front = studio.flower.layer_at(spot)
+  bench.select(front?.id)
+  if front is some(layer) {
+    @carried = :rod(layer.id, layer.rod.copy_nearest(spot).point(repeats))
+  }
 }
 
 fn aim_next_rod(point: Point) {
@@ -118,11 +129,17 @@ pub fn turn_wheel(event: PointerEvent) {
 
 pub fn press_key(event: KeyEvent) {
   if event.ctrl or event.meta or event.alt { return }
-  if event.key == "Enter" and bench.tool == :add_rods and not event.repeat {
-    _ = bench.add_next_rod()
-    studio.settle()
+  match (bench.tool, event.key) {
+    (:add_rods, "Enter") if not event.repeat => {
+      _ = bench.add_next_rod()
+      studio.settle()
+    }
+    (:edit_rods, "Delete" | "Backspace") => bench.remove_selected()
+    else => nudge(event)
   }
+}
 
+fn nudge(event: KeyEvent) {
   direction = direction_of(event.key) else return
   event.prevent_default()
   settle_soon()
@@ -130,6 +147,9 @@ pub fn press_key(event: KeyEvent) {
   match bench.tool {
     :orbit => studio.adjust_orbit(studio.orbit.moved_to(studio.orbit.center() + shift))
     :add_rods => bench.prepare(rod_nudged(bench.next_rod, shift))
+    :edit_rods => if bench.selected_layer is some(layer) {
+      bench.adjust_rod(layer.id, rod_nudged(layer.rod, shift))
+    }
   }
 }
 

@@ -40,7 +40,12 @@ pub fn change(patch: Patch) {
   settle()
 }
 
-pub fn change_flower(flower: Flower) { change(Patch { ..@patch, flower }) }
+pub fn change_flower(make_change: pure fn(edit Flower)) {
+  settle()
+  make_change(edit @patch.flower)
+  settle()
+}
+
 pub fn change_orbit(orbit: Orbit) { change(Patch { ..@patch, orbit }) }
 
 pub fn step_back() {

@@ -3,3 +3,5 @@
 
 /* A gradient in an element that isn't displayed can't be used, so this only has no size. */
 .lighting { position: absolute; width: 0; height: 0 }
+
+.sample { width: 1.4rem; height: 1.4rem; filter: drop-shadow(0 0 1px #fff9) }

@@ -39,6 +39,16 @@ pub view Shapes(rod: Rod, repeats: Repeats, scale: F64 = 1.0) {
   }
 }
 
+// One copy of a rod, as large as will fit.
+pub view Sample(rod: Rod) {
+  live tip = rod.half_length()
+
+  <svg class="sample" viewBox="{-@tip} {-@tip} {2 * @tip} {2 * @tip}" aria-hidden="true">
+    <path d={outline(rod, 1.0)} fill={(rod.casing else rod.color).paint}/>
+    <path d={outline(rod, core_share)} fill={rod.color.paint}/>
+  </svg>
+}
+
 // Two arcs, which meet at a petal's tips.
 fn outline(rod: Rod, scale: F64) -> Text {
   tip = (F64(rod.half_length()) * scale).round_to(2)

@@ -1,6 +1,11 @@
 // The controls for rods.
+import icons { Icon }
+import extra/sortable { Sortable }
+import ../rules/flower { Layer }
 import ../rules/rod { Rod, longest_stretch, thickest, thinnest }
 import ../state/bench
+import ../state/studio
+import ./glass { Sample }
 import ./slider { Slider, size_reading }
 import ./swatches { Swatches }
 
@@ -11,17 +16,70 @@ pub view AddPanel() {
   <RodControls rod={bench.next_rod} on.adjust={bench.prepare(value)}/>
 }
 
+pub view EditPanel() {
+  if studio.flower.layers.is_empty() {
+    <p>"There are no rods to edit yet. Add some first."</p>
+    return
+  }
+
+  <Sortable
+    class="layers"
+    items={studio.flower.layers}
+    id={layer => layer.id}
+    name={layer => description(layer)}
+    label="Rods, from back to front"
+    flow={:across}
+    on.move={bench.restack(value.id, value.to.index)}
+  >
+    view row(layer) {
+      <button
+        class="plain layer"
+        aria-label={description(layer)}
+        aria-pressed={layer.id == bench.selected}
+        on.click={bench.select(layer.id)}
+      >
+        <Sample rod={layer.rod}/>
+      </button>
+    }
+  </Sortable>
+  if bench.selected_layer is some(layer) {
+    <RodControls rod={layer.rod} on.adjust={bench.adjust_rod(layer.id, value)}/>
+    <button class="small" on.click={bench.remove_selected()}>
+      <Icon name={icons.trash_2}/>
+      if layer.rod.is_centered() {
+        "Remove it"
+      } else {
+        "Remove all {studio.flower.repeats} copies"
+      }
+    </button>
+  } else {
+    <p>
+      "Pick a rod, here or on the slice. Drag it on the slice to move it, or along this row to bring it in front of the others."
+    </p>
+  }
+}
+
+fn description(layer: Layer) -> Text {
+  casing = layer.rod.casing.map(color => " cased in {color.name}") else ""
+  "Rod {layer.id + 1}, {layer.rod.color.name}{casing}"
+}
+
 view RodControls(rod: Rod, on.adjust: Rod) {
+  fn choose(chosen: Rod) {
+    on.adjust(chosen)
+    studio.settle()
+  }
+
   <Swatches
     label="Color"
     chosen={rod.color}
-    on.choose={if value is some(color) { on.adjust(Rod { ..rod, color }) }}
+    on.choose={if value is some(color) { choose(Rod { ..rod, color }) }}
   />
   <Swatches
     label="Casing"
     chosen={rod.casing}
     is_optional
-    on.choose={on.adjust(Rod { ..rod, casing: value })}
+    on.choose={choose(Rod { ..rod, casing: value })}
   />
   <div class="pair">
     <Slider

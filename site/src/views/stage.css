@@ -25,8 +25,10 @@
 .dragging { cursor: grabbing }
 
 .spoke { stroke: #ffffff55; stroke-width: 3; stroke-dasharray: 10 14 }
+.selection { fill: none; stroke: white; stroke-width: 10; stroke-dasharray: 22 14; filter: drop-shadow(0 0 5px black) drop-shadow(0 0 3px black) }
 
-.preview { opacity: 0; pointer-events: none; clip-path: circle(1000px at 0 0) view-box }
+.preview, .selection { pointer-events: none; clip-path: circle(1000px at 0 0) view-box }
+.preview { opacity: 0 }
 .surface:is(:hover, :focus-visible):not(.dragging) .preview { opacity: 0.7 }
 
 /* A touch screen goes on hovering where it was last touched. */

@@ -5,7 +5,7 @@ import ../state/hands
 import ../state/motion
 import ../state/studio
 import ../state/voice
-import ./glass { Copies, Glass }
+import ./glass { Copies, Glass, Shapes }
 import ./orbit_track { Comet, Handles, Track }
 
 pub view Stage() {
@@ -28,6 +28,12 @@ pub view Stage() {
       >
         match bench.tool {
           :orbit => <Handles orbit={studio.orbit}/>
+          :edit_rods => {
+            <Spokes/>
+            if bench.selected_layer is some(layer) {
+              <g class="selection"><Shapes rod={layer.rod} repeats={studio.flower.repeats}/></g>
+            }
+          }
           :add_rods => {
             <Spokes/>
             <g class="preview"><Copies rod={bench.next_rod} repeats={studio.flower.repeats}/></g>

@@ -5,7 +5,7 @@ import ../rules/geometry { most_repeats }
 import ../state/bench { Tool }
 import ../state/studio
 import ./orbit_panel { OrbitPanel }
-import ./rod_panels { AddPanel }
+import ./rod_panels { AddPanel, EditPanel }
 import ./slider { Slider }
 import ./swatches { Swatches }
 
@@ -25,6 +25,7 @@ pub view Tools() {
         match bench.tool {
           :orbit => <OrbitPanel/>
           :add_rods => <AddPanel/>
+          :edit_rods => <EditPanel/>
         }
       </tabs.Panel>
     </section>
