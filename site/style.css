@@ -26,7 +26,7 @@ body {
   background: radial-gradient(50rem 32rem at 46% 48%, #261c4b, transparent);
 }
 
-.instrument > header { display: flex; align-items: center; justify-content: space-between; gap: 0 1rem }
+.instrument > header { display: flex; align-items: center }
 
 .instrument > footer {
   position: sticky;
@@ -37,9 +37,9 @@ body {
   background: var(--background);
 }
 
-.toolbar { display: flex; flex: none; gap: 0.15rem }
+.toolbar { display: flex; flex: none; gap: 0.15rem; margin-left: auto }
 
-h1 { flex: none; margin: 0; font: italic 500 1.9rem / 1 var(--font-serif) }
+h1 { flex: none; margin: 0 auto 0 0; padding-right: 1rem; font: italic 500 1.9rem / 1 var(--font-serif) }
 
 h1 small {
   display: block;

@@ -1,5 +1,7 @@
 // The colors of glass. Each stands for a height in the sound wave: the cold colors are below the
 // middle line, and the warm ones are above it.
+import json { Json }
+
 pub table Color | label: Str | height: Int | paint: Literal {
   cobalt        | "Cobalt"   | -3          | "#2f4fe0"
   aqua          | "Aqua"     | -2          | "#27b4e3"
@@ -9,6 +11,8 @@ pub table Color | label: Str | height: Int | paint: Literal {
   amber         | "Amber"    | 2           | "#f7ad26"
   ruby          | "Ruby"     | 3           | "#e02a4f"
 }
+
+pub Color is Json
 
 pub const tallest = 3
 

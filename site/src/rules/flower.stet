@@ -1,4 +1,5 @@
 // A bundle of rods, which shows the same flower wherever it's sliced.
+import json { Json }
 import ./color { Color }
 import ./geometry { Repeats, Spot, wedge }
 import ./rod { Rod }
@@ -6,7 +7,7 @@ import ./rod { Rod }
 // With more than this, tracing an orbit could no longer keep up with a drag.
 pub const most_rods = 40
 
-pub data Layer { key id: Int, rod: Rod }
+pub data Layer is Json { key id: Int, rod: Rod }
 
 // The layers run from back to front, and the ground is the glass that fills the gaps between them.
 pub type Flower { pub repeats: Repeats, pub ground: Color, pub readonly layers: List<Layer> }
@@ -14,6 +15,8 @@ pub type Flower { pub repeats: Repeats, pub ground: Color, pub readonly layers: 
   claim every i in 0..@layers.size {
     every j in 0..i { @layers[j].id != @layers[i].id }
   }
+
+pub Flower is Json
 
 pub fn Flower.new(repeats: Repeats, ground: Color, rods: [Rod] = []) -> Flower {
   var flower = Flower { repeats, ground, layers: [] }

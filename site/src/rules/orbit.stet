@@ -1,4 +1,5 @@
 // The path that the point races round: a circle, or an ellipse once it's squeezed.
+import json { Json }
 import math { tau }
 import ./geometry { Point, Repeats, Spot, nearest, rim, wedge }
 
@@ -17,7 +18,7 @@ pub const readings_per_wedge = 720
 const steps_per_reading = wedge / readings_per_wedge
 
 // An orbit never leaves the glass.
-pub data Orbit {
+pub data Orbit is Json {
   x: Coordinate = 0,
   y: Coordinate = 0,
   radius: Radius,

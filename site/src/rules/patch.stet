@@ -1,13 +1,14 @@
 // Everything that makes up one sound.
+import json { Json }
 import ./flower { Flower }
 import ./orbit { Orbit }
 import ./spectrum { Percent }
 import ./synth { Envelope }
 
-pub data Patch { flower: Flower, orbit: Orbit, shaping: Shaping = Shaping {} }
+pub data Patch is Json { flower: Flower, orbit: Orbit, shaping: Shaping = Shaping {} }
 
 // What's done to the wave on its way to the ear. Each is the position of a slider.
-pub data Shaping {
+pub data Shaping is Json {
   breath: Percent = 0,
   melt: Percent = 25,
   attack: Percent = 10,

@@ -1,4 +1,5 @@
 // One rod of glass, seen end on. A flower keeps it once, and shows a copy in each wedge.
+import json { Json }
 import ./color { Color }
 import ./geometry { Distance, Point, Repeats, Spot, radians, wedge }
 
@@ -13,7 +14,7 @@ pub type Angle = Int where 0 <= it < wedge
 // The share of a cased rod's width that is its core.
 pub const core_share = 0.62
 
-pub data Rod {
+pub data Rod is Json {
   color: Color,
   casing: Color? = none,  // A second color, wrapped round the first.
   radius: Radius,

@@ -1,12 +1,16 @@
 // The patch that's being worked on. A drag or a slider adjusts it many times and then settles it,
 // which makes one step to undo.
+import storage
 import extra/undo { History }
 import ../rules/flower { Flower }
 import ../rules/gallery
 import ../rules/orbit { Orbit }
 import ../rules/patch { Patch, Shaping }
 
-pub var patch: Patch = gallery.lotus
+// It's read only as the page opens, so that one tab never changes the flower in another.
+live saved = storage.slot("patch", gallery.lotus)
+
+pub var patch: Patch = @saved.value
 var settled: Patch = @patch
 var history = History<Patch>.new()
 
@@ -28,6 +32,7 @@ pub fn settle() {
   if @patch == @settled { return }
   @history.record(@settled)
   @settled = @patch
+  @saved.set(@patch)
 }
 
 // Takes back the adjustments that haven't been settled.
@@ -52,10 +57,12 @@ pub fn step_back() {
   settle()
   @history.undo(edit @settled)
   revert()
+  @saved.set(@patch)
 }
 
 pub fn step_forward() {
   settle()
   @history.redo(edit @settled)
   revert()
+  @saved.set(@patch)
 }

@@ -18,3 +18,25 @@ test "Undo brings back the work that a flower from the shelf replaced" {
   tab.click("Round")
   expect tab.is_disabled("Redo")
 }
+
+test "the patch is still there after a reload, as it was after the last Undo" {
+  tab = open_tab("/")
+  tab.click("Poppy")
+  tab.click("Round")
+  tab.reload()
+  expect rod_count(tab) == 5 and drawn_orbit(tab) == "translate(190 -260) rotate(110) 300 by 300"
+  tab.click("Clear")
+  tab.click("Undo")
+  tab.reload()
+  expect rod_count(tab) == 5
+}
+
+test "a saved patch that breaks the rules isn't loaded" {
+  tab = open_tab("/")
+  tab.click("Poppy")
+  text = tab.stored(:local, "patch") else panic("nothing was saved")
+  (good, bad) = each((`"repeats":5`, `"repeats":0`), (`"x":190`, `"x":990`), (`"id":1`, `"id":0`))
+  tab.store(:local, "patch", text.replace(good, bad))
+  tab.reload()
+  expect tab.value("Repeats") == "6"
+}

@@ -18,3 +18,4 @@
 .disc { display: grid; place-items: center; width: 2.6rem; height: 2.6rem; border-radius: 50%; transition: scale 0.15s }
 .piece:hover .disc { scale: 1.08 }
 .piece[aria-pressed="true"] .disc { outline: 2px solid var(--glow); outline-offset: 1px }
+.vacant { border: 1px dashed #ffffff55; font-size: 1rem }
