@@ -12,6 +12,7 @@ pub data Layer is Json { key id: Int, rod: Rod }
 // The layers run from back to front, and the ground is the glass that fills the gaps between them.
 pub type Flower { pub repeats: Repeats, pub ground: Color, pub readonly layers: List<Layer> }
   claim @layers.size <= most_rods
+  // allow(slow-guard): the claim above keeps the list short.
   claim every i in 0..@layers.size {
     every j in 0..i { @layers[j].id != @layers[i].id }
   }

@@ -1,6 +1,7 @@
 // The buttons in the top right corner.
 import icons { Icon }
 import ../state/commands
+import ../state/sharing
 import ../state/studio
 
 pub view Toolbar() {
@@ -22,6 +23,14 @@ pub view Toolbar() {
       on.click={commands.run(:redo)}
     >
       <Icon name={icons.redo_2}/>
+    </button>
+    <button
+      class="ghost icon"
+      aria-label="Copy link"
+      data-tip="Copy a link to this flower"
+      on.click={sharing.copy_link()}
+    >
+      <Icon name={icons.link}/>
     </button>
   </div>
 }

@@ -1,0 +1,85 @@
+// A patch as text that's short enough for a link. It's rows of numbers: one for the flower, one for
+// the orbit, one for the shaping, and then one for each rod.
+import ./color { Color }
+import ./flower { Flower, most_rods }
+import ./geometry { Distance, Point, Repeats }
+import ./orbit { Coordinate, Orbit, Squeeze, Tilt }
+import ./patch { Patch, Shaping }
+import ./rod { Angle, Rod, Stretch }
+import ./spectrum { Percent }
+
+const no_casing = -1
+
+pub fn code_of(shared: Patch) -> Text {
+  (glass, path, shaping) = (shared.flower, shared.orbit, shared.shaping)
+  var rows: List<List<Int>> = [
+    [glass.repeats, Int(glass.ground)],
+    [path.x, path.y, path.radius, path.squeeze, path.tilt],
+    [shaping.breath, shaping.melt, shaping.attack, shaping.release, shaping.room],
+  ]
+  for layer in glass.layers { rows.push(row_of(layer.rod)) }
+  rows.map(row => row.map(number => "{number}").join(".")).join("_")
+}
+
+fn row_of(rod: Rod) -> List<Int> {
+  casing = rod.casing.map(color => Int(color)) else no_casing
+  [Int(rod.color), casing, rod.radius, rod.stretch, rod.distance, rod.angle]
+}
+
+// Returns none if the code is damaged.
+pub fn patch_of(code: Str) -> Patch? {
+  var rows = List<List<Int>>()
+  for row in code.split('_') {
+    var numbers = List<Int>()
+    for number in row.split('.') { numbers.push(try number.to_int()) }
+    rows.push(numbers)
+  }
+
+  if not (3 <= rows.size <= 3 + most_rods) { return none }
+  Patch {
+    flower: try flower_of(rows[0], rows[3..]),
+    orbit: try orbit_of(rows[1]),
+    shaping: try shaping_of(rows[2]),
+  }
+}
+
+fn flower_of(row: [Int], rod_rows: [List<Int>]) -> Flower? {
+  [repeats, ground] = row else return none
+  var rods = List<Rod>()
+  for rod_row in rod_rows { rods.push(try rod_of(rod_row)) }
+  Flower(try Repeats.of(repeats), try Color.all.get(ground), rods)
+}
+
+fn rod_of(row: [Int]) -> Rod? {
+  [core, casing, radius, stretch, distance, angle] = row else return none
+  Rod {
+    color: try Color.all.get(core),
+    casing: if casing == no_casing { none } else { try Color.all.get(casing) },
+    radius: try rod.Radius.of(radius),
+    stretch: try Stretch.of(stretch),
+    distance: try Distance.of(distance),
+    angle: try Angle.of(angle),
+  }
+}
+
+fn orbit_of(row: [Int]) -> Orbit? {
+  [x, y, radius, squeeze, tilt] = row else return none
+  shape = Orbit {
+    radius: try orbit.Radius.of(radius),
+    squeeze: try Squeeze.of(squeeze),
+    tilt: try Tilt.of(tilt),
+  }
+
+  shape.moved_to(Point { x: F64(try Coordinate.of(x)), y: F64(try Coordinate.of(y)) })
+}
+
+fn shaping_of(row: [Int]) -> Shaping? {
+  [breath, melt, attack, release, room] = row.map(number => Percent.of(number)) else return none
+  Shaping {
+    breath: try breath,
+    melt: try melt,
+    attack: try attack,
+    release: try release,
+    room: try room,
+  }
+}

@@ -1,0 +1,35 @@
+test "a patch comes back from its code" (
+  repeats: Repeats,
+  ground: Color,
+  rods: List<Rod>,
+  path: Orbit,
+  shaping: Shaping,
+) {
+  shared = Patch { flower: Flower(repeats, ground, rods), orbit: path, shaping }
+  expect patch_of(code_of(shared)) == shared
+}
+
+const sample = "5.3_-10.20.300.40.50_1.2.3.4.5_6.-1.80.200.500.3600"
+
+test "a link that's already been sent keeps its meaning" {
+  expect patch_of(sample) == Patch {
+    flower: Flower(5, :ink, [
+      Rod { color: :ruby, radius: 80, stretch: 200, distance: 500, angle: 3600 },
+    ]),
+    orbit: Orbit { x: -10, y: 20, radius: 300, squeeze: 40, tilt: 50 },
+    shaping: Shaping { breath: 1, melt: 2, attack: 3, release: 4, room: 5 },
+  }
+}
+
+test "a damaged code is refused" {
+  (good, bad) = each(
+    ("5.3", "0.3"),
+    ("5.3", "5.7"),
+    (".3600", ""),
+    (".-1.", ".9."),
+    ("-10", "-9223372036854775808"),
+    (".80.", ".x."),
+  )
+  expect patch_of(sample.replace(good, bad)) is none
+  expect patch_of(sample + "_6.-1.80.200.500.0".repeat(40)) is none
+}
