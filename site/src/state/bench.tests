@@ -109,3 +109,13 @@ test "an empty flower has nothing to edit" {
   tab.press_in("The slice", "up")
   expect tab.is_visible("There are no rods to edit yet. Add some first.")
 }
+
+test "each surprise is a new flower, with an orbit that sounds" {
+  tab = open_tab("/")
+  tab.type("Size", "20")
+  tab.click("Surprise")
+  first = copies(tab, 2)
+  tab.click("Surprise")
+  expect copies(tab, 2) != first
+    and lap_summary(tab).starts_with("Repeats {tab.value("Repeats")} times")
+}

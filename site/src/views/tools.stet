@@ -54,6 +54,7 @@ view FlowerPanel() {
       <button disabled={@flower.layers.is_empty()} on.click={bench.clear()}>
         <Icon name={icons.eraser}/>"Clear"
       </button>
+      <button on.click={bench.surprise()}><Icon name={icons.dices}/>"Surprise"</button>
     </div>
   </section>
 }
