@@ -139,3 +139,15 @@ test "the voice's sliders reach the speaker, and say what they've set" {
   some(:envelope(sent)) = Speaker.send.calls.last()?.args.command else panic("no envelope was sent")
   expect sent.attack.is_near(1.503, 1e-9) and sent.release.is_near(0.78, 1e-9)
 }
+
+test "a key that's let go while the help is open doesn't stick" {
+  tab = open_tab("/")
+  tab.key_down("a")
+  tab.click("Help")
+  expect tab.is_visible("Things to try")
+  tab.key_up("a")
+  expect sounding().is_empty()
+  tab.click("Back to the glass")
+  tab.key_down(";")
+  expect sounding() == ["E5"]
+}

@@ -3,8 +3,11 @@ import icons { Icon }
 import ../state/commands
 import ../state/sharing
 import ../state/studio
+import ./help { Help }
 
 pub view Toolbar() {
+  var shows_help = false
+
   <div class="toolbar">
     <button
       class="ghost icon"
@@ -32,5 +35,14 @@ pub view Toolbar() {
     >
       <Icon name={icons.link}/>
     </button>
+    <button
+      class="ghost icon"
+      aria-label="Help"
+      data-tip="How it works"
+      on.click={@shows_help = true}
+    >
+      <Icon name={icons.circle_question_mark}/>
+    </button>
   </div>
+  if @shows_help { <Help on.close={@shows_help = false}/> }
 }
