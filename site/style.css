@@ -9,6 +9,8 @@ body {
   --popover: #201b35;
   --border: #2f2949;
   --muted: #241f3a;
+  --secondary: #2a2445;
+  --accent: #352e56;
   --muted-foreground: #aba4c6;
   --glow: #ffd98a;
   --well: #0b0915;
@@ -16,6 +18,8 @@ body {
   --font-serif: "Iowan Old Style", "Palatino Linotype", Palatino, Georgia, serif;
   background: var(--background);
 }
+
+html { background: #0e0b1a }
 
 .instrument {
   display: grid;
@@ -29,12 +33,9 @@ body {
 .instrument > header { display: flex; align-items: center }
 
 .instrument > footer {
-  position: sticky;
-  bottom: 0;
   display: grid;
   gap: 0.45rem;
   padding: 0.2rem 0 0.6rem;
-  background: var(--background);
 }
 
 .toolbar { display: flex; flex: none; gap: 0.15rem; margin-left: auto }
@@ -58,7 +59,7 @@ main {
 
 .tools, .readouts { display: grid; gap: 0.6rem; overflow-y: auto; scrollbar-width: thin }
 .tools { grid-area: tools; grid-template: 1fr auto / minmax(0, 1fr) }
-.readouts { grid-area: readouts }
+.readouts { grid-area: readouts; grid-template: minmax(9rem, 1fr) minmax(10rem, 1.12fr) auto / minmax(0, 1fr) }
 
 [role="tablist"] { margin: 0 }
 [role="tabpanel"] { display: grid; gap: 0.55rem; margin: 0; padding: 0.2rem 0 0 }
@@ -79,11 +80,39 @@ main {
 .panel h2 { flex: none; margin: 0; font: italic 500 1.1rem var(--font-serif) }
 .panel p { margin: 0; color: var(--muted-foreground); font-size: 0.8rem }
 
-.chart { width: 100%; height: auto; border-radius: 0.5rem; background: var(--well) }
+.chart { flex: 1 1 5rem; width: 100%; min-height: 0; contain: size; border-radius: 0.5rem; background: var(--well) }
 .pair > button { margin-top: 0.25rem }
 .pair { display: grid; grid-template-columns: 1fr 1fr; gap: 0.5rem 0.8rem }
 
-.layers { gap: 0.25rem }
+.layers { gap: 0.15rem }
 .layers > li { gap: 0; padding: 0; background: var(--well) }
-.layer { display: grid; padding: 0.25rem; border-radius: 0.45rem; background: none }
+
+/* The handle that Sortable gives each rod is made slim, so that six fit in a row. */
+.layers button:not(.layer) { width: 0.65rem; min-width: 0; padding: 0; background: none }
+.layers button:not(.layer)::before { content: "⋮"; color: var(--muted-foreground) }
+
+.layer { display: grid; min-width: 0; padding: 0.25rem 0.12rem; border-radius: 0.45rem; background: none }
 .layer[aria-pressed="true"] { box-shadow: inset 0 0 0 2px var(--glow) }
+
+/* On a wide screen the whole instrument scales with the window, so that it fits without scrolling. */
+@media (width >= 64rem) {
+  html { font-size: clamp(85%, min(2dvh, 1.25vw), 150%) }
+}
+
+/* A narrower page scrolls, and the keys stay at the bottom of the window. */
+@media (width < 64rem) {
+  html { scroll-padding-bottom: 13rem }
+  .instrument { grid-template-rows: auto 1fr auto; height: auto; min-height: 100dvh }
+  .instrument > footer { position: sticky; bottom: 0; z-index: 1; margin: 0 -1rem; padding: 0.5rem 0.6rem; background: var(--background) }
+  main { grid-template: "tools stage" auto "readouts readouts" auto / 17.5rem minmax(0, 1fr) }
+  .tools, .readouts { overflow: visible }
+  .readouts { grid-template: none / repeat(auto-fit, minmax(min(20rem, 100%), 1fr)) }
+  .readouts > :last-child { grid-column: 1 / -1 }
+  .chart { flex: none; contain: none }
+}
+
+@media (width < 700px) {
+  .instrument > header { flex-wrap: wrap; row-gap: 0.4rem }
+  h1 { flex-basis: calc(100% - 11.5rem); padding: 0; font-size: 1.5rem; white-space: nowrap }
+  main { grid-template: "stage" auto "tools" auto "readouts" auto / minmax(0, 1fr); gap: 0.6rem }
+}

@@ -23,3 +23,24 @@ test "a flower from the shelf takes the place of the one on the bench" {
   expect rod_count(tab) == 5 and copies(tab, 2).size == 12
   expect tab.texts(css(".shelf [aria-pressed=true]")) == ["Daisy"]
 }
+
+test "the instrument fits a phone, with the slice and one octave of keys on the first screen" {
+  tab = open_tab("/")
+  tab.resize(360, 740)
+  expect not tab.overflows_horizontally(css("html")) and tab.count(css(".piano button")) == 13
+  keys = tab.bounding_box(css(".instrument > footer"))
+  expect keys.y + keys.height <= 740.5 and not keys.overlaps(tab.bounding_box(css(".slice")))
+}
+
+test "every control shows without scrolling on a laptop" {
+  (width, height) = each((1280, 800), (1366, 660))
+  tab = open_tab("/")
+  tab.resize(width, height)
+  keys = tab.bounding_box(css(".instrument > footer"))
+  for panel in tab.bounding_boxes(css(".panel")) { expect panel.y + panel.height <= keys.y }
+}
+
+test "nothing breaks under random use" {
+  set_time_limit(120s)
+  open_tab("/").run_random_steps(60)
+}

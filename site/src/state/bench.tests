@@ -75,7 +75,7 @@ test "a press picks the rod in front without moving it, and a press on the groun
   tab = open_tab("/")
   tab.click("Edit rods")
   drag(tab, (50.0, 500.0), (50.0, 500.0))
-  expect tab.is_checked("Color: Ruby") and tab.value("Width") == "175" and tab.is_disabled("Undo")
+  expect tab.is_checked("Color: Ruby") and tab.is_visible("17.5%") and tab.is_disabled("Undo")
   drag(tab, (940.0, 0.0), (940.0, 0.0))
   tab.press("delete")
   expect tab.count(css(".selection")) == 0 and rod_count(tab) == 6
@@ -118,4 +118,16 @@ test "each surprise is a new flower, with an orbit that sounds" {
   tab.click("Surprise")
   expect copies(tab, 2) != first
     and lap_summary(tab).starts_with("Repeats {tab.value("Repeats")} times")
+}
+
+test "the Width and Petal sliders reshape the selected rod" {
+  tab = open_tab("/")
+  tab.click("Edit rods")
+  tab.click("Rod 3, ruby cased in pearl")
+  tab.type("Width", "0")
+  tab.type("Petal", "300")
+  expect tab.attribute(css(".selection path:first-of-type"), "d")
+    == "M 0 -45 A 75 75 0 0 1 0 45 A 75 75 0 0 1 0 -45 Z"
+  tab.type("Width", "100")
+  expect tab.is_visible("90.0%") and lap_summary(tab) == "Silent: it's all ruby"
 }

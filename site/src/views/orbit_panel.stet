@@ -26,20 +26,20 @@ pub view OrbitPanel() {
     most={tightest_squeeze}
     on.slide={studio.adjust_orbit(Orbit { ..@now, squeeze: value })}
   />
-  <Slider
-    label="Tilt"
-    position={@now.tilt}
-    reading="{@now.tilt}°"
-    most={359}
-    on.slide={studio.adjust_orbit(Orbit { ..@now, tilt: value })}
-  />
-  <Slider
-    label="Breathe"
-    position={studio.shaping.breath}
-    reading="{studio.shaping.breath}%"
-    on.slide={studio.adjust_shaping(Shaping { ..studio.shaping, breath: value })}
-  />
   <div class="pair">
+    <Slider
+      label="Tilt"
+      position={@now.tilt}
+      reading="{@now.tilt}°"
+      most={359}
+      on.slide={studio.adjust_orbit(Orbit { ..@now, tilt: value })}
+    />
+    <Slider
+      label="Breathe"
+      position={studio.shaping.breath}
+      reading="{studio.shaping.breath}%"
+      on.slide={studio.adjust_shaping(Shaping { ..studio.shaping, breath: value })}
+    />
     <button
       disabled={@now.is_centered()}
       on.click={studio.change_orbit(Orbit { ..@now, x: 0, y: 0 })}

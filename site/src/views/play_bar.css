@@ -6,3 +6,13 @@ p { flex: 1; margin: 0; text-align: center }
 .hold { margin-left: 0.4rem; font-size: inherit }
 .volume { display: flex; align-items: center; gap: 0.4rem }
 .volume input { width: 6rem }
+
+@media (width < 64rem) {
+  .play-bar { flex-wrap: wrap }
+  p { flex-basis: 100%; order: 1; font-size: 0.72rem }
+}
+
+/* A phone has volume buttons of its own. */
+@media (width < 700px) {
+  .volume { display: none }
+}

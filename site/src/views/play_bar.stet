@@ -48,7 +48,7 @@ pub view PlayBar() {
         <Icon name={icons.plus}/>
       </button>
     </div>
-    <div class="volume wide-only">
+    <div class="volume">
       <Icon name={if player.volume == 0 { icons.volume_x } else { icons.volume_2 }}/>
       <input
         type="range"

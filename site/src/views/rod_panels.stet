@@ -9,6 +9,10 @@ import ./glass { Sample }
 import ./slider { Slider, size_reading }
 import ./swatches { Swatches }
 
+// The radius at each position of the Width slider. Thin rods get the finest steps.
+const radii: List<Int> =
+  List.filled_by(101, i => thinnest + i + (thickest - thinnest - 100) * i * i / 10_000)
+
 pub view AddPanel() {
   <p>
     "Press the slice to put this rod there. It's copied round the flower, unless it's in the very middle."
@@ -84,11 +88,9 @@ view RodControls(rod: Rod, on.adjust: Rod) {
   <div class="pair">
     <Slider
       label="Width"
-      position={rod.radius}
+      position={radii.partition_point(radius => radius < rod.radius)}
       reading={size_reading(rod.radius)}
-      least={thinnest}
-      most={thickest}
-      on.slide={on.adjust(Rod { ..rod, radius: value })}
+      on.slide={on.adjust(Rod { ..rod, radius: radii[value] })}
     />
     <Slider
       label="Petal"

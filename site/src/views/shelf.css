@@ -19,3 +19,8 @@
 .piece:hover .disc { scale: 1.08 }
 .piece[aria-pressed="true"] .disc { outline: 2px solid var(--glow); outline-offset: 1px }
 .vacant { border: 1px dashed #ffffff55; font-size: 1rem }
+
+@media (width < 700px) {
+  .shelf { flex: 1 1 50%; order: 1 }
+  .piece { order: 1 }
+}

@@ -35,3 +35,7 @@
 @media (hover: none) {
   .preview { display: none }
 }
+
+@media (width < 64rem) {
+  .stage { align-self: center; width: 100%; max-height: 80dvh; aspect-ratio: 1 }
+}
