@@ -20,7 +20,13 @@ const server = createServer(async (request, response) => {
 await once(server, "listening")
 
 const profile = await mkdtemp(join(tmpdir(), "glass-flower-"))
-const flags = ["--headless", "--mute-audio", "--remote-debugging-pipe", `--user-data-dir=${profile}`]
+const flags = [
+  "--headless",
+  "--mute-audio",
+  "--window-size=1280,900",
+  "--remote-debugging-pipe",
+  `--user-data-dir=${profile}`,
+]
 if (process.getuid() === 0) flags.push("--no-sandbox")
 const chromium = spawn(process.env.CHROME_PATH || "chromium", flags, {
   stdio: ["ignore", "ignore", "ignore", "pipe", "pipe"],
@@ -71,6 +77,8 @@ async function evaluate(expression) {
 
 const keyA4 = type => page("Input.dispatchKeyEvent", { type, key: "h", code: "KeyH" })
 
+const loseFocus = () => evaluate(`window.dispatchEvent(new Event("blur"))`)
+
 const slide = (label, value) => evaluate(`{
   const slider = document.querySelector('input[aria-label="${label}"]')
   slider.value = ${value}
@@ -111,8 +119,14 @@ try {
   await slide("Squeeze", 70)
   await slide("Size", 480)
   await eventually("A4 is 440 Hz on a squeezed orbit", "listen()", isA4)
-  await evaluate(`window.dispatchEvent(new Event("blur"))`)
+  await loseFocus()
   await eventually("the note ends when the window loses the focus", "listen()", isSilent)
+
+  const { x, y, width } = await evaluate(`document.querySelector(".slice").getBoundingClientRect().toJSON()`)
+  await page("Input.dispatchMouseEvent", { type: "mousePressed", button: "left", x: x + width / 2, y: y + width / 2 })
+  await eventually("holding the orbit sounds the last note", "listen()", isA4)
+  await loseFocus()
+  await eventually("that ends with the focus too", "listen()", isSilent)
 } finally {
   call("Browser.close")
   await exited

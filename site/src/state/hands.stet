@@ -97,15 +97,23 @@ pub fn lift(event: PointerEvent) {
 
 // Puts back whatever was being dragged.
 pub fn cancel() {
-  @pointers = gestures.Pointers.new()
   studio.revert()
   let_go()
 }
 
 fn let_go() {
+  @pointers = gestures.Pointers.new()
   @carried = none
   studio.settle()
   player.release(:audition)
+}
+
+// A button that's let go in another window may never be reported.
+task watch_focus {
+  run while @is_dragging
+
+  await Window.wait_for(["blur"])
+  let_go()
 }
 
 // Neither the wheel nor a run of arrow keys says when it's done, so a pause ends the step.

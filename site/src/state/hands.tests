@@ -94,3 +94,10 @@ test "an interrupted touch puts the orbit back" {
   expect drawn_orbit(tab) == "translate(0 0) rotate(0) 480 by 480"
   expect sounding().is_empty() and tab.is_disabled("Undo")
 }
+
+test "a handle that sticks out past the rim can still be dragged" {
+  tab = open_tab("/")
+  tab.type("Size", "980")
+  helpers.drag(tab, (0.0, -1040.0), (0.0, -560.0))
+  expect drawn_orbit(tab) == "translate(0 0) rotate(0) 500 by 500"
+}

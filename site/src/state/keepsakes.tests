@@ -32,3 +32,9 @@ test "two tabs share the shelf, and each has its own flower" {
   second.click("Keep")
   expect kept_names(first) == ["No. 1", "No. 2"] and first.value("Repeats") == "3"
 }
+
+test "a double click on Keep doesn't go on to discard the flower" {
+  tab = open_tab("/")
+  tab.double_click("Keep")
+  expect kept_names(tab) == ["No. 1"]
+}

@@ -24,7 +24,7 @@ pub view PlayBar() {
     </label>
     if speaker.has_failed {
       <p class="danger" role="alert">
-        "This browser couldn't start the sound. The page has to be served over https."
+        "This browser couldn't start the sound. Check that the page's address begins with https."
       </p>
     } else {
       <p class="pace">{pace(player.latest_note, voice.wave)}</p>

@@ -11,21 +11,24 @@ pub view Shelf() {
     for exhibit in gallery.exhibits { <Piece name={exhibit.name} patch={exhibit.patch}/> }
     for kept in keepsakes.all { <Piece name="No. {kept.number}" patch={kept.patch}/> }
   </div>
-  if keepsakes.all.first_where(kept => kept.patch == studio.patch) is some(kept) {
-    <Place label="Discard" icon={icons.trash_2} on.click={keepsakes.discard(kept)}/>
-  } else {
-    <Place label="Keep" icon={icons.plus} on.click={keep()}/>
+  <KeepButton/>
+}
+
+view KeepButton() {
+  live kept = keepsakes.all.first_where(keepsake => keepsake.patch == studio.patch)
+
+  fn toggle() {
+    if @kept is some(kept) { return keepsakes.discard(kept) }
+    keepsakes.keep(studio.patch)
+    Window.scroll("shelf", 1_000_000, 0)
   }
-}
 
-fn keep() {
-  keepsakes.keep(studio.patch)
-  Window.scroll("shelf", 1_000_000, 0)
-}
-
-view Place(label: Str, icon: icons.Drawing, ...button) {
-  <button class="plain piece" ...>
-    <span class="disc vacant"><Icon name={icon}/></span>{label}
+  // The second click of a double click would discard what the first had kept.
+  <button class="plain piece" on.click={if event.click_count < 2 { toggle() }}>
+    <span class="disc vacant">
+      <Icon name={if @kept is none { icons.plus } else { icons.trash_2 }}/>
+    </span>
+    if @kept is none { "Keep" } else { "Discard" }
   </button>
 }
 

@@ -23,6 +23,7 @@ pub view Stage() {
         on.pointermove={hands.move(event)}
         on.pointerup={hands.lift(event)}
         on.pointercancel={hands.cancel()}
+        on.contextmenu={if hands.is_dragging { event.prevent_default() }}
         on.wheel={hands.turn_wheel(event)}
         on.keydown={hands.press_key(event)}
       >
