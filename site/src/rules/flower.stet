@@ -52,6 +52,7 @@ pub fn Flower.set_rod(edit self, id: Int, rod: Rod) {
 
 pub fn Flower.remove(edit self, id: Int) {
   claim every layer in @layers { layer.id != id }
+  claim every layer in old @layers { layer.id == id or @layers.has(layer) }
 
   at = @layers.find_where(layer => layer.id == id) else return
   _ = @layers.remove(at)
@@ -59,6 +60,8 @@ pub fn Flower.remove(edit self, id: Int) {
 
 // Moves a rod to another place in the order from back to front.
 pub fn Flower.restack(edit self, id: Int, to: Size) {
+  claim is_permutation(@layers, old @layers)
+
   from = @layers.find_where(layer => layer.id == id) else return
   layer = @layers.remove(from)
   @layers.insert(min(to, @layers.size), layer)

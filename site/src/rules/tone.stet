@@ -1,7 +1,9 @@
 // A cycle of the wave, ready to play. A harmonic that's too high for the speaker would fold back
 // as a wrong note, so there's a table for each octave, and higher notes use fewer harmonics.
 import math { tau }
-import ./spectrum { Harmonic }
+import ./color { Color }
+import ./spectrum { Harmonic, Percent }
+import ./wave { Wave, repeats_after }
 
 const table_size = 2048
 const sines: List<F64> = List.filled_by(table_size, i => (tau * F64(i) / F64(table_size)).sin())
@@ -47,3 +49,20 @@ pub fn Tone.height_at(self, phase: F64, octaves: Int) -> F64 {
 }
 
 pub fn blend(from: F64, to: F64, share: F64) -> F64 { from + (to - from) * share }
+
+// However high or low its color is, a lap that's all one color leaves the loudspeaker at rest.
+pub proof fn one_color_is_silent(
+  wave: Wave,
+  color: Color,
+  melt: Percent,
+  phase: F64,
+  octaves: Int,
+) {
+  require every crossed in wave.colors { crossed == color }
+  claim if Tone.of(spectrum.harmonics(wave, melt)) returns tone {
+    tone.height_at(phase, octaves) == 0.0
+  }
+
+  prove repeats_after(wave.colors, 1)
+  prove wave.is_silent()
+}

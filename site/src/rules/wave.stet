@@ -54,6 +54,10 @@ pub fn Wave.traced(flower: Flower, orbit: Orbit) -> Wave {
     repeats_after(result.colors, readings_per_wedge) and result.cycle_length <= readings_per_wedge
   }
 
+  claim if orbit.is_centered() and orbit.is_round() {
+    result.is_silent() or result.cycles_per_lap() >= flower.repeats
+  }
+
   colors = List.filled_by(flower.repeats * readings_per_wedge, i => color_under(flower, orbit, i))
   if orbit.is_centered() and orbit.is_round() {
     prove colors.size % readings_per_wedge == 0
