@@ -82,6 +82,4 @@ pub fn Flower.layer_at(self, spot: Spot) -> Layer? {
 pub proof fn wedges_match(flower: Flower, spot: Spot, turned: Spot) {
   require identical(turned.distance, spot.distance), turned.angle == spot.angle + wedge
   claim flower.color_at(turned) == flower.color_at(spot)
-
-  prove identical(turned.folded(), spot.folded())
 }

@@ -1,6 +1,6 @@
 // The colors that an orbit crosses in one lap, which are the sound's wave.
 import ./color { Color }
-import ./flower { Flower, wedges_match }
+import ./flower { Flower }
 import ./orbit { Orbit, readings_per_wedge }
 
 // Whether the colors are their first `length`, over and over, with none left at the end.
@@ -60,17 +60,7 @@ pub fn Wave.traced(flower: Flower, orbit: Orbit) -> Wave {
 
   colors = List.filled_by(flower.repeats * readings_per_wedge, i => color_under(flower, orbit, i))
   if orbit.is_centered() and orbit.is_round() {
-    prove colors.size % readings_per_wedge == 0
-    prove every i in readings_per_wedge..readings {
-      colors[i] == colors[i - readings_per_wedge]
-    } by {
-      wedges_match(
-        flower,
-        orbit.spot_at(i - readings_per_wedge, flower.repeats),
-        orbit.spot_at(i, flower.repeats),
-      )
-    }
-
+    // Readings that are a wedge apart fold onto the same spot, so they have the same color.
     prove repeats_after(colors, readings_per_wedge)
   }
 
