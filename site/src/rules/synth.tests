@@ -120,3 +120,17 @@ test "an armful of keys never clips" {
   for note in 40..80 { synth.obey(:press(note)) }
   expect synth.listen(200).all(sample => sample.abs() < 1.0)
 }
+
+test "a note swells and fades in the times that it's given" {
+  var synth = playing(square(), a4)
+  synth.obey(:envelope(Envelope { attack: 1.0, release: 3.0 }))
+  full = 0.2 * 4.0 / pi
+  _ = synth.listen(450)
+  expect (loudness_at(synth.listen(100), 440) / full).is_near(0.5, 0.01)
+  _ = synth.listen(500)
+  synth.obey(:release(a4))
+
+  // It falls to a thousandth in three seconds, and so to a tenth in one.
+  _ = synth.listen(950)
+  expect (loudness_at(synth.listen(100), 440) / full).is_near(0.1, 0.005)
+}

@@ -1,5 +1,5 @@
 import test_tabs { css, open_tab }
-import ../helpers { copies, drag, lap_summary, paint, pull, rod_count }
+import ../helpers { attributes, copies, drag, lap_summary, paint, pull, rod_count }
 
 with test_tabs
 
@@ -11,6 +11,7 @@ test "a rod that's added has a copy for each repeat, however many there come to 
   for repeats in 2..=12 {
     tab.type("Repeats", "{repeats}")
     expect Set.of(copies(tab, 1)).size == repeats and copies(tab, 1).size == repeats
+    expect attributes(tab, ".preview .body path", "transform") == copies(tab, 1)
     expect lap_summary(tab) == "Repeats {repeats} times, so it runs at 1/{repeats} speed"
   }
 }

@@ -1,4 +1,4 @@
-import test_tabs { open_tab, wait }
+import test_tabs { css, open_tab, wait }
 import ../helpers { FakeSpeaker, drawn_orbit, heard_tone, lap_summary, pull, sounding }
 import ./speaker { Speaker }
 
@@ -33,6 +33,8 @@ test "the round handle sizes and tilts the orbit, and the diamond squeezes it" {
   expect drawn_orbit(tab) == "translate(0 0) rotate(90) 300 by 300"
   helpers.drag(tab, (0.0, 360.0), (50.0, 180.0))
   expect drawn_orbit(tab) == "translate(0 0) rotate(90) 120 by 300"
+  expect tab.attribute(css(".handle:has(circle)"), "transform") == "translate(360 0) rotate(90)"
+  expect tab.attribute(css(".handle:has(path)"), "transform") == "translate(0 180) rotate(180)"
 }
 
 test "a press on a petal brings a small orbit inside it, where it's silent" {

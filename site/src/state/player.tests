@@ -1,4 +1,4 @@
-import test_tabs { BrowserTab, css, open_tab, wait }
+import test_tabs { BrowserTab, css, open_tab, role, wait }
 import ../helpers { FakeSpeaker, heard_tone, sounding }
 
 with test_tabs, Speaker = FakeSpeaker {}
@@ -150,4 +150,15 @@ test "a key that's let go while the help is open doesn't stick" {
   tab.click("Back to the glass")
   tab.key_down(";")
   expect sounding() == ["E5"]
+}
+
+test "a key that's pressed where it's drawn plays the note that it's named for" {
+  tab = open_tab("/")
+  for name in ["C♯3", "B4", "A♯5", "C6"] {
+    box = tab.bounding_box(role(:button, name))
+    tab.point_at(role(:button, name), box.width / 2.0, box.height - 6.0)
+    tab.pointer_down()
+    expect sounding() == [name]
+    tab.pointer_up()
+  }
 }

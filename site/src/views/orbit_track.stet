@@ -1,4 +1,5 @@
 // Draws the orbit over the glass.
+import ../rules/geometry { nearest }
 import ../rules/orbit { Orbit }
 import ../rules/steering { Grip, stalk_length }
 
@@ -22,7 +23,8 @@ pub view Handles(orbit: Orbit) {
 }
 
 fn placement(orbit: Orbit, grip: Grip, degrees: Int) -> Text {
-  "translate({grip.place(orbit).x} {grip.place(orbit).y}) rotate({degrees})"
+  place = grip.place(orbit)
+  "translate({nearest(place.x)} {nearest(place.y)}) rotate({degrees})"
 }
 
 // The racing point. Its tail is three lines of different lengths, which add up to a taper.

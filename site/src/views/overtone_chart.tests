@@ -31,3 +31,11 @@ test "the bars' heights are those of a square wave, when the orbit traces one" {
   expect number(tab, ".overtone:nth-of-type(24) .bar", "height") < 4.0
   expect number(tab, ".overtone:nth-of-type(36) .bar", "height") == 16.1
 }
+
+test "the bars stand on the baseline, evenly spaced" {
+  tab = open_tab("/")
+  expect number(tab, ".pitch .bar", "y") == -number(tab, ".pitch .bar", "height")
+
+  // Each of the 48 has 7.75 of the chart's width, and five come before the sixth.
+  expect tab.attribute(css(".pitch"), "transform") == "translate(38.75 0)"
+}

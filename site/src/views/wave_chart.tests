@@ -42,3 +42,11 @@ test "an odd flower repeats only once its orbit is both centered and round" {
   expect drawn_orbit(tab) == "translate(0 0) rotate(40) 300 by 300"
   expect lap_summary(tab) == "Repeats 5 times, so it runs at 1/5 speed"
 }
+
+// The chart is 360 wide, and by hand, the orbit leaves the first petal's core after 12.9 degrees.
+test "the blocks and the cycles' marks are where the orbit meets them" {
+  tab = open_tab("/")
+  starts = attributes(tab, ".bands rect", "x").filter_map(x => x.to_float())
+  expect starts[0] == 0.0 and starts[1].is_near(12.9, 0.1) and starts[6].is_near(47.1, 0.1)
+  expect tab.attribute(css(".bands + .cycle-mark"), "x1") == "60"
+}
