@@ -42,8 +42,7 @@ pub fn Orbit.resized(self, radius: Int) -> Orbit {
   @placed(@center(), radius.clamp(smallest_radius, largest_radius))
 }
 
-// At a `depth` of 1 it has half its radius. It shrinks in place, so a centered orbit stays
-// centered.
+// At a `depth` of 1 it has half its radius. It shrinks in place, so it keeps its symmetry.
 pub fn Orbit.shrunk(self, depth: F64) -> Orbit {
   @resized(nearest(F64(@radius) * (1.0 - depth / 2.0)))
 }
@@ -57,8 +56,7 @@ fn Orbit.placed(self, target: Point, radius: Radius) -> Orbit {
 
 fn inward(coordinate: F64) -> Coordinate { coordinate.trunc().to_int_clamped(-rim, rim) }
 
-// Where the point is after this share of a lap. It starts at the long axis's tip, and goes
-// clockwise.
+// Where the point is after this share of a lap. It goes clockwise from the long axis's tip.
 pub fn Orbit.point_at(self, share: F64) -> Point {
   axis = F64(@tilt).to_radians()
   along = Point.toward(axis, F64(@radius) * (tau * share).cos())

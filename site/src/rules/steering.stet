@@ -28,8 +28,7 @@ pub fn Grip.place(self, orbit: Orbit) -> Point {
 
 fn sideways(orbit: Orbit) -> Point { Point.toward(F64(orbit.tilt + 90).to_radians(), 1.0) }
 
-// What a press takes hold of, if it may miss by `reach`. It's none if it's well away from the
-// orbit.
+// What a press takes hold of, if it may miss by `reach`. It's none well away from the orbit.
 pub fn grip_at(orbit: Orbit, point: Point, reach: F64) -> Grip? {
   closest = try Grip.all.min_by(grip => nearest((grip.place(orbit) - point).length()))
   if (closest.place(orbit) - point).length() <= reach { return closest }
@@ -67,8 +66,7 @@ fn squeezed_to(orbit: Orbit, arm: Point) -> Orbit {
   Orbit { ..orbit, squeeze: if squeeze <= round_snap { 0 } else { min(squeeze, tightest_squeeze) } }
 }
 
-// Moves a rod so that one of its copies is at `point`. It snaps to the spokes, which are half a
-// wedge apart.
+// Moves a rod so that one of its copies is at `point`. It snaps to spokes half a wedge apart.
 pub fn rod_moved_to(rod: Rod, point: Point, repeats: Repeats) -> Rod {
   spot = snapped(point).spot(repeats)
   spoke = (spot.angle + wedge / 4).floor_div(wedge / 2) * (wedge / 2)

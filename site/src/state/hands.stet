@@ -130,9 +130,8 @@ pub fn turn_wheel(event: PointerEvent) {
   growth = F64(studio.orbit.radius) * (gestures.wheel(event, always_zooms: true).scale - 1.0)
 
   // Rounding away from zero lets a trackpad's small turns move a small orbit.
-  studio.adjust_orbit(
-    studio.orbit.resized(studio.orbit.radius + nearest(growth.abs().ceil().copysign(growth)))
-  )
+  step = nearest(growth.abs().ceil().copysign(growth))
+  studio.adjust_orbit(studio.orbit.resized(studio.orbit.radius + step))
 }
 
 pub fn press_key(event: KeyEvent) {

@@ -55,8 +55,7 @@ pub fn toggle_hold() {
 
 pub fn release_all() { change((edit it) => it = Held()) }
 
-// Sounds the latest note if no key is down, so that a drag can be heard. Any key takes over from
-// it.
+// Sounds the latest note if no key is down, so that a drag can be heard. Any key takes over.
 pub fn audition() {
   if @notes.is_empty() { press(:audition, @latest_note) }
 }

@@ -15,8 +15,7 @@ pub view Glass(flower: Flower, ...svg) {
   </svg>
 }
 
-// Copies that touch are fused, so every seam is drawn first, then every casing, and then every
-// core.
+// Copies that touch are fused, so it draws every seam, then every casing, and then every core.
 pub view Copies(rod: Rod, repeats: Repeats) {
   <g class="seam"><Shapes rod={rod} repeats={repeats}/></g>
   <g class="body" fill={(rod.casing else rod.color).paint}><Shapes rod={rod} repeats={repeats}/></g>
