@@ -59,6 +59,34 @@ test "a key keeps its pitch, whatever the repeats and the orbit" {
   for wrong in [40, 110, 220, 430, 450, 660] { expect loudness_at(samples, wrong) < 0.00001 }
 }
 
+// Times a wave that rises through zero once in each cycle.
+fn cycles_per_sample(samples: [F32]) -> F64 {
+  var rises = List<F64>()
+  for i in 1..samples.size {
+    (before, after) = (F64(samples[i - 1]), F64(samples[i]))
+    if before < 0.0 <= after { rises.push(F64(i) - after / (after - before)) }
+  }
+
+  F64(rises.size - 1) / (rises[rises.size - 1] - rises[0])
+}
+
+test "every note sounds at its own pitch, whatever the sample rate" {
+  sample_rate = each(44_100, 48_000, 96_000)
+  tone = Tone.of(harmonics(square(), 0)[..1])
+  var hertz = 8.175_799  // The C that's five octaves below middle C.
+  for note in 0..=127 {
+    var synth = Synth(F64(sample_rate))
+    synth.obey(:tone(tone))
+    synth.obey(:press(note))
+    _ = synth.listen(30)
+    heard = cycles_per_sample(synth.listen(if note < 36 { 800 } else { 100 })) * F64(sample_rate)
+
+    // A cent is 0.0006.
+    expect (heard / hertz).is_near(1.0, 0.0001)
+    hertz *= 1.059_463_094
+  }
+}
+
 test "the overtones that are heard are those of the wave" {
   var synth = playing(square(), a4)
   samples = synth.steady_sound()

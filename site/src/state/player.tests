@@ -24,6 +24,41 @@ test "a key that's held through a change of octave still ends its own note" {
   expect tab.is_disabled("Octave up") and tab.is_visible("Octave 6")
 }
 
+// The number of each note that the speaker has been told to start, in order.
+fn started() -> List<Int> {
+  Speaker.send.calls.filter_map(call => if call.args.command is :press(note) {
+    Int(note)
+  } else {
+    none
+  })
+}
+
+fn open_at_octave(number: Int) -> BrowserTab {
+  tab = open_tab("/")
+  for _ in 0..(number - 4).abs() {
+    tab.press(if number < 4 { "z" } else { "x" })
+  }
+
+  tab
+}
+
+test "in every octave, the computer's keys rise by semitones from its C" {
+  (number, c) = each((2, 36), (3, 48), (4, 60), (5, 72), (6, 84))
+  tab = open_at_octave(number)
+  for key in "awsedftgyhujkolp;".chars { tab.press("{key}") }
+  expect started() == List.filled_by(17, i => c + i)
+}
+
+test "the keys on the screen play every note from C1 to C8" {
+  (number, lowest) = each((2, 24), (4, 48), (6, 72))
+  tab = open_at_octave(number)
+  for key in 1..=37 {
+    tab.press_in(css(".piano button:nth-of-type({key})"), "enter")
+  }
+
+  expect started() == List.filled_by(37, i => lowest + i)
+}
+
 test "a shortcut such as Ctrl S plays nothing" {
   tab = open_tab("/")
   tab.press("ctrl+s")
