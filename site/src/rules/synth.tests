@@ -2,7 +2,7 @@ import math { pi, tau }
 import ./flower { Flower }
 import ./orbit { Orbit }
 import ./rod { Rod }
-import ./spectrum { harmonics }
+import ./spectrum { bars, harmonics }
 import ./wave { Wave }
 
 const rate = 48_000
@@ -93,6 +93,30 @@ test "the overtones that are heard are those of the wave" {
   expect loudness_at(samples, 440).is_near(0.2 * 4.0 / pi, 0.0001)
   expect loudness_at(samples, 880) < 0.0001
   expect loudness_at(samples, 1320).is_near(0.2 * 4.0 / pi / 3.0, 0.0001)
+}
+
+// A thin spike has every harmonic, and they're all about as strong.
+fn spike() -> Wave {
+  Wave.of(List.filled_by(1000, i => if i == 300 { :ruby } else { :cobalt }))
+}
+
+test "a note has every harmonic up to the 256th or 12 kHz, as strong as its bar shows" {
+  (note, hertz, count) =
+    each((33, 55, 256), (45, 110, 109), (57, 220, 54), (69, 440, 27), (105, 3520, 3))
+  var synth = playing(spike(), note)
+  _ = synth.listen(30)
+  samples = synth.listen(200)
+  shown = bars(harmonics(spike(), 0), 1)
+  for number in 1..=count {
+    heard = loudness_at(samples, number * hertz) / 0.2
+    in_spike = 4.0 * (pi * F64(number) / 1000.0).sin() / (pi * F64(number))
+
+    // Reading between a table's entries dulls the 48th by 0.2%, and the 256th by 5%.
+    expect (heard / in_spike).is_near(1.0, 0.055)
+    if number <= 48 {
+      expect (heard / shown[number - 1].strength).is_near(1.0, 0.003)
+    }
+  }
 }
 
 test "an orbit within any one color makes no sound at all" {
