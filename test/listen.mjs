@@ -1,6 +1,7 @@
 #!/usr/bin/env node
 // Plays the built page in Chromium, and measures what reaches the loudspeaker. Page tests can't,
 // since the audio thread doesn't run on their simulated clock.
+import assert from "node:assert"
 import { spawn } from "node:child_process"
 import { once } from "node:events"
 import { mkdtemp, readFile, rm } from "node:fs/promises"
@@ -50,20 +51,29 @@ function call(method, params, sessionId) {
   })
 }
 
-// This runs in the page, and copies whatever is connected to the loudspeaker.
+// This runs in the page, and copies each side of whatever is connected to the loudspeaker.
 function eavesdrop() {
   const connect = AudioNode.prototype.connect
-  let ear
+  let context, stereo, ears = []
   AudioNode.prototype.connect = function (target, ...rest) {
     if (target === this.context.destination) {
-      connect.call(this, (ear ??= new AnalyserNode(this.context, { fftSize: 8192 })))
+      if (!context) {
+        context = this.context
+        stereo = new GainNode(context, { channelCount: 2, channelCountMode: "explicit" })
+        const sides = stereo.connect(new ChannelSplitterNode(context))
+        ears = [0, 1].map(side => sides.connect(new AnalyserNode(context, { fftSize: 8192 }), side))
+      }
+      connect.call(this, stereo)
     }
     return connect.call(this, target, ...rest)
   }
   window.listen = () => {
-    const samples = new Float32Array(8192)
-    ear?.getFloatTimeDomainData(samples)
-    return { rate: ear?.context.sampleRate, samples: [...samples] }
+    const [left, right] = [0, 1].map(side => {
+      const samples = new Float32Array(8192)
+      ears[side]?.getFloatTimeDomainData(samples)
+      return [...samples]
+    })
+    return { rate: context?.sampleRate, time: context?.currentTime, left, right }
   }
 }
 
@@ -75,7 +85,10 @@ async function evaluate(expression) {
   return (await page("Runtime.evaluate", { expression, returnByValue: true }))?.result.value
 }
 
-const keyA4 = type => page("Input.dispatchKeyEvent", { type, key: "h", code: "KeyH" })
+const key = (type, letter) =>
+  page("Input.dispatchKeyEvent", { type, key: letter, code: `Key${letter.toUpperCase()}` })
+
+const keyA4 = type => key(type, "h")
 
 const loseFocus = () => evaluate(`window.dispatchEvent(new Event("blur"))`)
 
@@ -85,14 +98,26 @@ const slide = (label, value) => evaluate(`{
   slider.dispatchEvent(new Event("input", { bubbles: true }))
 }`)
 
+// Returns the first value that's as it should be.
 async function eventually(what, expression, holds) {
   for (const deadline = Date.now() + 20_000; Date.now() < deadline; await sleep(100)) {
-    if (holds(await evaluate(expression))) return console.log(`ok: ${what}`)
+    const value = await evaluate(expression)
+    if (!holds(value)) continue
+    console.log(`ok: ${what}`)
+    return value
   }
   throw new Error(`never true: ${what}`)
 }
 
-function loudnessAt({ rate, samples }, hertz) {
+const hear = (what, holds) => eventually(what, "listen()", holds)
+
+async function openAfresh() {
+  await evaluate(`document.body.replaceChildren(); localStorage.clear()`)
+  await page("Page.navigate", { url: `http://127.0.0.1:${server.address().port}/` })
+  await eventually("the page loads", `!!document.querySelector(".piano")`, Boolean)
+}
+
+function loudnessAt({ rate, left: samples }, hertz) {
   let cosine = 0, sine = 0
   samples.forEach((sample, i) => {
     const faded = sample * Math.sin(Math.PI * i / samples.length) ** 2
@@ -104,29 +129,75 @@ function loudnessAt({ rate, samples }, hertz) {
 
 const isA4 = sound =>
   loudnessAt(sound, 440) > 0.01 && [73.3, 220, 415, 466].every(hertz => loudnessAt(sound, hertz) < 0.001)
-const isSilent = sound => sound.samples.every(sample => Math.abs(sample) < 1e-6)
+const isSilent = ({ left, right }) => [...left, ...right].every(sample => Math.abs(sample) < 1e-6)
+const isAbout = (measured, expected) => Math.abs(measured / expected - 1) < 0.01
+
+// The synthesizer is the same in both ears, so what differs between them is the room's echo.
+const echoOfA4 = ({ rate, left, right }) =>
+  loudnessAt({ rate, left: left.map((sample, i) => sample - right[i]) }, 440)
+
+async function pitchAndSilence() {
+  await keyA4("keyDown")
+  await hear("A4 is 440 Hz on a centered circle", isA4)
+  await slide("Size", 100)
+  await hear("an orbit within one color is silent", isSilent)
+  await slide("Squeeze", 70)
+  await slide("Size", 480)
+  await hear("A4 is 440 Hz on a squeezed orbit", isA4)
+  await loseFocus()
+  await hear("the note ends when the window loses the focus", isSilent)
+
+  const { x, y, width } = await evaluate(`document.querySelector(".slice").getBoundingClientRect().toJSON()`)
+  const middle = { button: "left", x: x + width / 2, y: y + width / 2 }
+  await page("Input.dispatchMouseEvent", { type: "mousePressed", ...middle })
+  await hear("holding the orbit sounds the last note", isA4)
+  await loseFocus()
+  await hear("that ends with the focus too", isSilent)
+  await page("Input.dispatchMouseEvent", { type: "mouseReleased", ...middle })
+}
+
+// At this size the orbit crosses Lotus's six pearl dots on cobalt. Each covers 17.9 degrees of its
+// 60, which is 215 readings of 720, so the wave is a pulse whose harmonics are known.
+async function lowNoteAndOvertones() {
+  for (const [label, value] of [["Size", 154], ["Melt", 0], ["Room", 0]]) await slide(label, value)
+  for (const letter of "zza") await key("keyDown", letter)
+  const inPulse = number => Math.abs(Math.sin(Math.PI * number * 215 / 720)) * 8 / (3 * Math.PI * number)
+  const gain = 0.2 * 0.8 ** 2  // One note, with Volume at 80.
+  await hear("C2 is 65.4 Hz, with its overtones up to the 48th", sound =>
+    [1, 2, 5, 18, 32, 35, 48].every(number => isAbout(loudnessAt(sound, number * 65.406), gain * inPulse(number))))
+}
+
+async function roomAndVolume() {
+  await slide("Release", 0)
+  await keyA4("keyDown")
+  const { time: start } = await hear("the note begins", isA4)
+  const echo = echoOfA4(await hear("the room echoes before its slider is moved", sound =>
+    sound.time > start + 2.5 && echoOfA4(sound) > 0.001))
+
+  await slide("Room", 90)
+  await hear("Room at 90 has three times the echo of 30", sound => isAbout(echoOfA4(sound), 3 * echo))
+  await slide("Room", 0)
+  const dry = await hear("Room at 0 leaves the note, and no echo", sound => isA4(sound) && echoOfA4(sound) < 1e-6)
+  await slide("Volume", 40)
+  await hear("half the Volume is a quarter of the level", sound =>
+    isAbout(loudnessAt(sound, 440), loudnessAt(dry, 440) / 4))
+  await slide("Room", 90)
+  await hear("Volume turns the echo down too", sound => isAbout(echoOfA4(sound), 3 * echo / 4))
+
+  // A slow machine can only make the echo seem longer.
+  const { time: release } = await evaluate("listen()")
+  await keyA4("keyUp")
+  const { time: end } = await hear("the echo dies away", isSilent)
+  assert(end - release > 2, `the echo lasted only ${end - release} s`)
+}
 
 try {
   await page("Page.enable")
   await page("Page.addScriptToEvaluateOnNewDocument", { source: `(${eavesdrop})()` })
-  await page("Page.navigate", { url: `http://127.0.0.1:${server.address().port}/` })
-  await eventually("the page loads", `!!document.querySelector(".piano")`, Boolean)
-
-  await keyA4("keyDown")
-  await eventually("A4 is 440 Hz on a centered circle", "listen()", isA4)
-  await slide("Size", 100)
-  await eventually("an orbit within one color is silent", "listen()", isSilent)
-  await slide("Squeeze", 70)
-  await slide("Size", 480)
-  await eventually("A4 is 440 Hz on a squeezed orbit", "listen()", isA4)
-  await loseFocus()
-  await eventually("the note ends when the window loses the focus", "listen()", isSilent)
-
-  const { x, y, width } = await evaluate(`document.querySelector(".slice").getBoundingClientRect().toJSON()`)
-  await page("Input.dispatchMouseEvent", { type: "mousePressed", button: "left", x: x + width / 2, y: y + width / 2 })
-  await eventually("holding the orbit sounds the last note", "listen()", isA4)
-  await loseFocus()
-  await eventually("that ends with the focus too", "listen()", isSilent)
+  for (const check of [pitchAndSilence, lowNoteAndOvertones, roomAndVolume]) {
+    await openAfresh()
+    await check()
+  }
 } finally {
   call("Browser.close")
   await exited
