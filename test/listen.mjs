@@ -54,14 +54,14 @@ function call(method, params, sessionId) {
 // This runs in the page, and copies each side of whatever is connected to the loudspeaker.
 function eavesdrop() {
   const connect = AudioNode.prototype.connect
-  let context, stereo, ears = []
+  let stereo, ears = []
   AudioNode.prototype.connect = function (target, ...rest) {
     if (target === this.context.destination) {
-      if (!context) {
-        context = this.context
-        stereo = new GainNode(context, { channelCount: 2, channelCountMode: "explicit" })
-        const sides = stereo.connect(new ChannelSplitterNode(context))
-        ears = [0, 1].map(side => sides.connect(new AnalyserNode(context, { fftSize: 8192 }), side))
+      if (!stereo) {
+        window.audio = this.context
+        stereo = new GainNode(audio, { channelCount: 2, channelCountMode: "explicit" })
+        const sides = stereo.connect(new ChannelSplitterNode(audio))
+        ears = [0, 1].map(side => sides.connect(new AnalyserNode(audio, { fftSize: 8192 }), side))
       }
       connect.call(this, stereo)
     }
@@ -73,7 +73,7 @@ function eavesdrop() {
       ears[side]?.getFloatTimeDomainData(samples)
       return [...samples]
     })
-    return { rate: context?.sampleRate, time: context?.currentTime, left, right }
+    return { rate: window.audio?.sampleRate, time: window.audio?.currentTime, left, right }
   }
 }
 
@@ -191,10 +191,54 @@ async function roomAndVolume() {
   assert(end - release > 2, `the echo lasted only ${end - release} s`)
 }
 
+const warns = `[...document.querySelectorAll("[role=alert]")]
+  .some(alert => alert.innerText.includes("couldn't start the sound"))`
+
+async function withoutWebAudio() {
+  await evaluate(`delete window.AudioContext`)
+  assert.equal(await evaluate(warns), false)
+  await keyA4("keyDown")
+  await eventually("with no Web Audio, the page says that the sound couldn't start", warns, Boolean)
+}
+
+// A page that isn't served by https has no audio thread.
+async function withoutAudioThread() {
+  await evaluate(`delete BaseAudioContext.prototype.audioWorklet`)
+  await keyA4("keyDown")
+  await eventually("with no audio thread, the page says that the sound couldn't start", warns, Boolean)
+}
+
+// During a call, a phone suspends the sound and refuses to resume it. It comes back afterward.
+async function interruptedByACall() {
+  await keyA4("keyDown")
+  await hear("a note sounds before a call", isA4)
+  assert.equal(await evaluate(warns), false)
+  await evaluate(`audio.suspend(); audio.resume = () => Promise.reject(new DOMException("", "InvalidStateError"))`)
+  await eventually("the call begins", "audio.state", state => state === "suspended")
+  await key("keyDown", "a")
+  await eventually("during it, the page says that the sound couldn't start", warns, Boolean)
+  await key("keyUp", "a")
+  await keyA4("keyUp")
+  await evaluate(`delete audio.resume; audio.resume()`)
+  await hear("the keys that were let go during it aren't stuck", isSilent)
+  await keyA4("keyDown")
+  await hear("the next key sounds", isA4)
+  await eventually("the message goes", warns, shows => shows === false)
+}
+
+const checks = [
+  pitchAndSilence,
+  lowNoteAndOvertones,
+  roomAndVolume,
+  withoutWebAudio,
+  withoutAudioThread,
+  interruptedByACall,
+]
+
 try {
   await page("Page.enable")
   await page("Page.addScriptToEvaluateOnNewDocument", { source: `(${eavesdrop})()` })
-  for (const check of [pitchAndSilence, lowNoteAndOvertones, roomAndVolume]) {
+  for (const check of checks) {
     await openAfresh()
     await check()
   }

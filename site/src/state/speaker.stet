@@ -16,7 +16,14 @@ pub BrowserSpeaker is Speaker {
   fn mix(self, levels: Levels) { set_levels(levels) }
 }
 
-pub var has_failed = false
+// This browser can't make the sound at all.
+var is_unavailable = false
+
+// It won't for now, as during a call. Commands still go through, or a key that's let go meanwhile
+// would be stuck when the sound came back.
+var is_refused = false
+
+pub live has_failed = @is_unavailable or @is_refused
 
 // A browser allows sound only after a click or a key press, so this is made for the first note.
 var audio: AudioContext? = none
@@ -33,8 +40,8 @@ fn set_levels(levels: Levels) {
 }
 
 fn post(command: Command) {
-  if not window.supports("AudioContext") { @has_failed = true }
-  if @has_failed { return }
+  if not window.supports("AudioContext") { @is_unavailable = true }
+  if @is_unavailable { return }
   if @audio is none { @audio = AudioContext() }
 
   // Only the newest tone matters, and each one is large.
@@ -49,8 +56,13 @@ action wake() {
 
   context = @audio else return
   if context.state != :running {
-    await context.resume() catch _ { @has_failed = true }
+    await context.resume() catch _ {
+      @is_refused = true
+      return
+    }
   }
+
+  @is_refused = false
 }
 
 task deliver {
@@ -59,7 +71,7 @@ task deliver {
   context = @audio else return
   rate = context.sample_rate
   var (node, synth) = await sound.keep(context, () => Synth(rate), Synth.fill) else {
-    @has_failed = true
+    @is_unavailable = true
     return
   }
 
