@@ -156,6 +156,23 @@ async function pitchAndSilence() {
   await page("Input.dispatchMouseEvent", { type: "mouseReleased", ...middle })
 }
 
+// A button that's let go in another window may never be reported.
+async function mouseLostOnTheKeys() {
+  const { x, width, bottom } = await evaluate(`document.querySelector("[aria-label=A4]").getBoundingClientRect().toJSON()`)
+  const onA4 = { button: "left", x: x + width / 2, y: bottom - 6 }
+  await slide("Room", 0)
+  await page("Input.dispatchMouseEvent", { type: "mousePressed", ...onA4 })
+  await hear("the mouse plays a key", isA4)
+  await loseFocus()
+  await hear("its note ends with the focus", isSilent)
+  await page("Input.dispatchMouseEvent", { type: "mouseMoved", x: onA4.x + width, y: onA4.y })
+  await sleep(200)
+  assert.equal(await evaluate(`document.querySelectorAll(".piano [aria-pressed=true]").length`), 0)
+  await page("Input.dispatchMouseEvent", { type: "mousePressed", ...onA4 })
+  await hear("the mouse then plays only when it's pressed again", isA4)
+  await page("Input.dispatchMouseEvent", { type: "mouseReleased", ...onA4 })
+}
+
 // At this size the orbit crosses Lotus's six pearl dots on cobalt. Each covers 17.9 degrees of its
 // 60, which is 215 readings of 720, so the wave is a pulse whose harmonics are known.
 async function lowNoteAndOvertones() {
@@ -228,6 +245,7 @@ async function interruptedByACall() {
 
 const checks = [
   pitchAndSilence,
+  mouseLostOnTheKeys,
   lowNoteAndOvertones,
   roomAndVolume,
   withoutWebAudio,

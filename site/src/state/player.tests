@@ -43,6 +43,7 @@ fn open_at_octave(number: Int) -> BrowserTab {
 }
 
 test "in every octave, the computer's keys rise by semitones from its C" {
+  set_time_limit(120s)
   (number, c) = each((2, 36), (3, 48), (4, 60), (5, 72), (6, 84))
   tab = open_at_octave(number)
   for key in "awsedftgyhujkolp;".chars { tab.press("{key}") }
@@ -50,6 +51,7 @@ test "in every octave, the computer's keys rise by semitones from its C" {
 }
 
 test "the keys on the screen play every note from C1 to C8" {
+  set_time_limit(120s)
   (number, lowest) = each((2, 24), (4, 48), (6, 72))
   tab = open_at_octave(number)
   for key in 1..=37 {

@@ -24,6 +24,14 @@ task watch_width {
   }
 }
 
+// A button that's let go in another window may never be reported.
+task watch_focus {
+  run while not @fingers.is_empty()
+
+  await Window.wait_for(["blur"])
+  @fingers = Map()
+}
+
 fn touch(event: PointerEvent) {
   under = piano.note_at(@keys, event.x / event.width, event.y / event.height)
   if @fingers.get(event.id) == some(under) { return }
