@@ -20,6 +20,9 @@ pub type Flower { pub repeats: Repeats, pub ground: Color, pub readonly layers: 
 pub Flower is Json
 
 pub fn Flower.new(repeats: Repeats, ground: Color, rods: [Rod] = []) -> Flower {
+  claim result.repeats == repeats and result.ground == ground
+  claim result.layers.map(layer => layer.rod) == rods[..min(rods.size, most_rods)]
+
   var flower = Flower { repeats, ground, layers: [] }
   for rod in rods { _ = flower.add(rod) }
   flower
@@ -27,6 +30,8 @@ pub fn Flower.new(repeats: Repeats, ground: Color, rods: [Rod] = []) -> Flower {
 
 // Puts a rod in front of the others and returns its id, or none if the bundle is full.
 pub fn Flower.add(edit self, rod: Rod) -> Int? {
+  claim (result is none) == (old @layers.size == most_rods)
+  claim @repeats == old @repeats and @ground == old @ground
   claim if result is some(id) {
     @layers == old @layers + [Layer { id, rod }]
   } else {
@@ -40,12 +45,23 @@ pub fn Flower.add(edit self, rod: Rod) -> Int? {
     return id
   }
 
+  // This is never reached, since it takes a full bundle to use every id.
+  proof pigeonhole(range_list(0, most_rods), id => id, @layers.map(layer => layer.id))
   none
 }
 
-pub fn Flower.rod(self, id: Int) -> Rod? { @layers.first_where(layer => layer.id == id)?.rod }
+pub fn Flower.rod(self, id: Int) -> Rod? {
+  claim (result is none) == every layer in @layers { layer.id != id }
+  claim every layer in @layers { layer.id != id or result == layer.rod }
+
+  @layers.first_where(layer => layer.id == id)?.rod
+}
 
 pub fn Flower.set_rod(edit self, id: Int, rod: Rod) {
+  claim @repeats == old @repeats and @ground == old @ground
+  claim @layers
+    == (old @layers).map(layer => if layer.id == id { Layer { id, rod } } else { layer })
+
   at = @layers.find_where(layer => layer.id == id) else return
   @layers[at].rod = rod
 }
@@ -53,6 +69,8 @@ pub fn Flower.set_rod(edit self, id: Int, rod: Rod) {
 pub fn Flower.remove(edit self, id: Int) {
   claim every layer in @layers { layer.id != id }
   claim every layer in old @layers { layer.id == id or @layers.has(layer) }
+  claim @layers == (old @layers).filter(layer => layer.id != id)
+  claim @repeats == old @repeats and @ground == old @ground
 
   at = @layers.find_where(layer => layer.id == id) else return
   _ = @layers.remove(at)
@@ -61,10 +79,19 @@ pub fn Flower.remove(edit self, id: Int) {
 // Moves a rod to another place in the order from back to front.
 pub fn Flower.restack(edit self, id: Int, to: Size) {
   claim is_permutation(@layers, old @layers)
+  claim @layers.filter(layer => layer.id != id) == (old @layers).filter(layer => layer.id != id)
+  claim every at in 0..@layers.size { @layers[at].id != id or at == min(to, @layers.size - 1) }
+  claim @repeats == old @repeats and @ground == old @ground
 
   from = @layers.find_where(layer => layer.id == id) else return
   layer = @layers.remove(from)
-  @layers.insert(min(to, @layers.size), layer)
+  spec others = @layers
+  prove others == (old @layers).filter(other => other.id != id)
+  at = min(to, @layers.size)
+  @layers.insert(at, layer)
+  proof filter_all(others[..at], other => other.id != id)
+  proof filter_all(others[at..], other => other.id != id)
+  prove others == @layers.filter(other => other.id != id)
 }
 
 pub fn Flower.color_at(self, spot: Spot) -> Color {

@@ -1,5 +1,6 @@
-import test_tabs { css, open_tab }
+import test_tabs { BrowserTab, css, open_tab }
 import ../helpers { attributes, copies, drag, lap_summary, paint, pull, rod_count }
+import ../rules/color { Color }
 
 with test_tabs
 
@@ -101,6 +102,27 @@ test "a wide rod that's brought to the front hides the others from the orbit" {
   tab.click("Edit rods")
   tab.drag("Rod 1, ink", "Rod 5, amber cased in cobalt")
   expect lap_summary(tab) == "Silent: it's all ink" and rod_count(tab) == 6
+}
+
+// Each rod's outer color, as they're drawn from back to front.
+fn stack(tab: BrowserTab) -> List<Color?> {
+  List.filled_by(
+    rod_count(tab),
+    i => Color.all.first_where(color => paint(tab, i + 1, "body") == "{color.paint}"),
+  )
+}
+
+test "the other rods keep their order when one is restacked, removed or added" {
+  tab = open_tab("/")
+  tab.click("Edit rods")
+  expect stack(tab) == [:ink, :jade, :pearl, :pearl, :cobalt, :pearl]
+  tab.drag("Rod 5, amber cased in cobalt", "Rod 2, aqua cased in jade")
+  expect stack(tab) == [:ink, :cobalt, :jade, :pearl, :pearl, :pearl]
+  tab.click("Rod 1, ink")
+  tab.click("Remove it")
+  tab.click("Add rods")
+  tab.press_in("The slice", "enter")
+  expect stack(tab) == [:cobalt, :jade, :pearl, :pearl, :pearl, :amber]
 }
 
 test "an empty flower has nothing to edit" {
