@@ -94,7 +94,20 @@ pub fn Flower.restack(edit self, id: Int, to: Size) {
   prove others == @layers.filter(other => other.id != id)
 }
 
+// Whether no rod covers a spot, among the layers that are `from` or more places from the back.
+pub spec fn Flower.is_clear(self, spot: Spot, from: Size) -> Bool {
+  every i in from..@layers.size { @layers[i].rod.color_at(spot, @repeats) is none }
+}
+
+// The front rod at a spot gives it its color, and the ground shows only where there's no rod.
 pub fn Flower.color_at(self, spot: Spot) -> Color {
+  claim if @is_clear(spot, 0) { result == @ground }
+  claim every i in 0..@layers.size {
+    if @layers[i].rod.color_at(spot, @repeats) is some(color) and @is_clear(spot, i + 1) {
+      result == color
+    }
+  }
+
   folded = spot.folded()
   front = @layer_at(folded) else return @ground
   front.rod.color_at(folded, @repeats) else @ground
@@ -102,6 +115,11 @@ pub fn Flower.color_at(self, spot: Spot) -> Color {
 
 // The layer that shows at a spot, or none if the ground does.
 pub fn Flower.layer_at(self, spot: Spot) -> Layer? {
+  claim (result is none) == @is_clear(spot, 0)
+  claim every i in 0..@layers.size {
+    if not @is_clear(spot, i) and @is_clear(spot, i + 1) { result == @layers[i] }
+  }
+
   @layers.last_where(layer => layer.rod.color_at(spot, @repeats) is not none)
 }
 

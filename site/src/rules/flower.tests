@@ -76,3 +76,20 @@ test "the glass that's heard is exactly the copies that are drawn" (rod: Rod, re
     expect rod.color_at(spot, repeats) == color_by_copies(rod, repeats, spot.point(repeats))
   }
 }
+
+test "a flower is heard as it's painted, from back to front" (
+  rods: [Rod; 5],
+  repeats: Repeats,
+  ground: Color,
+) {
+  flower = Flower(repeats, ground, rods)
+  for i in 0..100 {
+    spot = Spot { distance: F64(i) * 9.9317 + 0.123, angle: (i - 50) * 4271 }
+    var painted = ground
+    for rod in rods {
+      painted = color_by_copies(rod, repeats, spot.point(repeats)) else painted
+    }
+
+    expect flower.color_at(spot) == painted
+  }
+}

@@ -55,28 +55,47 @@ pub fn Rod.half_length(self) -> Int {
 
 // A petal is where two circles of this radius overlap. For a round rod they're the same circle.
 pub fn Rod.arc_radius(self) -> F64 {
+  claim F64(@radius) - 0.001 <= result <= 100_000.0
+
   F64(@half_length() * @half_length() + @radius * @radius) / F64(2 * @radius)
 }
 
 // The rod's color at a spot, or none if no copy of it is there.
 pub fn Rod.color_at(self, spot: Spot, repeats: Repeats) -> Color? {
-  past = (spot.angle - @angle).floor_mod(wedge)
-  @color_beside(spot.distance, min(past, wedge - past), repeats)
+  claim result is none or result == @color or result == @casing
+
+  // The middle of every copy has the rod's own color, and nothing shows beyond its tips.
+  claim if spot.distance == F64(@distance) and (spot.angle - @angle) % wedge == 0 {
+    result == @color
+  }
+
+  claim if (spot.distance - F64(@distance)).abs() > F64(@half_length()) { result is none }
+
+  apart = (spot.angle.floor_mod(wedge) - @angle).abs()
+  @color_beside(spot.distance, min(apart, wedge - apart), repeats)
 }
 
 // The same, for a spot that is `steps` to one side of the nearest copy.
 fn Rod.color_beside(self, distance: F64, steps: Int, repeats: Repeats) -> Color? {
   if (distance - F64(@distance)).abs() > F64(@half_length()) { return none }
 
-  // Ignoring the angle keeps rounding from fraying the edge of a centered rod.
-  bearing = if @is_centered() { 0.0 } else { radians(steps, repeats) }
-  offset = Point.toward(bearing, distance) - Point { y: -F64(@distance) }
+  // Ignoring the angle keeps rounding from fraying the edge of a centered rod. A spot on the
+  // rod's own spoke needs no sine either, which a proof couldn't follow.
+  place = if @is_centered() or steps == 0 {
+    Point { y: -distance }
+  } else {
+    Point.toward(radians(steps, repeats), distance)
+  }
+
+  offset = place - Point { y: -F64(@distance) }
   if not @covers(offset) { return none }
   if @covers(offset / core_share) { @color } else { @casing else @color }
 }
 
 // Whether an upright copy covers a point that's this far from its middle.
 fn Rod.covers(self, offset: Point) -> Bool {
+  claim if offset.x == 0.0 and offset.y == 0.0 { result }
+
   arc = @arc_radius()
   Point { x: offset.x.abs() + arc - F64(@radius), y: offset.y }.length() < arc
 }
