@@ -3,8 +3,23 @@ pub type Note = Int where 0 <= it <= 127
 
 const names: List<Text> = ["C", "C♯", "D", "D♯", "E", "F", "F♯", "G", "G♯", "A", "A♯", "B"]
 
+// The build works these out, so a proof knows each one.
+const pitches: List<F64> = List.filled_by(128, note => 440.0 * (F64(note - 69) / 12.0).exp2())
+
 // In cycles a second.
-pub fn pitch(note: Note) -> F64 { 440.0 * (F64(note - 69) / 12.0).exp2() }
+pub fn pitch(note: Note) -> F64 {
+  claim 8.0 <= result <= 12_600.0
+
+  pitches[note]
+}
+
+// A4 is 440 Hz, and every note is the twelfth root of two higher than the one below.
+pub proof fn is_in_tune(note: Note) {
+  claim pitch(69) == 440.0
+  claim if note > 0 {
+    (pitch(note) / pitch(note - 1) - 1.059_463_094).abs() <= 1e-9
+  }
+}
 
 pub fn note_name(note: Note) -> Text { "{names[note % 12]}{note / 12 - 1}" }
 

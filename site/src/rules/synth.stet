@@ -13,15 +13,19 @@ const inaudible = 0.001
 
 const note_volume = 0.2
 
+// In samples a second. These are the limits of Web Audio.
+pub type SampleRate = F64 where 3_000.0 <= it <= 768_000.0
+
 // In seconds.
 pub data Envelope { attack: F64 = 0.01, release: F64 = 0.3 }
 
 pub type Command = press(Note) | release(Note) | tone(Tone) | envelope(Envelope)
 
+// The phase is how far through a cycle it is.
 type Voice { note: Note, is_held: Bool = true, phase: F64 = 0.0, level: F64 = 0.0, age: F64 = 0.0 }
 
 pub type Synth {
-  sample_rate: F64,
+  sample_rate: SampleRate,
   envelope: Envelope = Envelope {},
   voices: List<Voice> = [],
   fade: Fade = Fade {},
@@ -30,7 +34,7 @@ pub type Synth {
 
 type Fade { from: Tone = Tone.silence(), to: Tone = Tone.silence(), progress: F64 = 1.0 }
 
-pub fn Synth.new(sample_rate: F64) -> Synth { Synth { sample_rate } }
+pub fn Synth.new(sample_rate: SampleRate) -> Synth { Synth { sample_rate } }
 
 pub fn Synth.obey(edit self, take command: Command) {
   match take command {
@@ -49,16 +53,34 @@ fn Synth.press(edit self, note: Note) {
   @voices[at] = Voice { ..@voices[at], is_held: true, age: 0.0 }
 }
 
+// Where a point has got to in its cycle, if it makes `hertz` cycles in each `rate` samples.
+spec fn phase_after(start: F64, samples: Size, hertz: F64, rate: F64) -> F64 {
+  if samples == 0 { return start }
+  moved = phase_after(start, samples - 1, hertz, rate) + hertz / rate
+  moved - moved.floor()
+}
+
 pub fn Synth.fill(edit self, edit block: [F32]) {
+  // Every key that's down plays cycles at its pitch, whatever the tone.
+  claim every was in old @voices {
+    if was.is_held {
+      any now in @voices {
+        now.note == was.note
+          and identical(
+            now.phase,
+            phase_after(was.phase, block.size, pitch(was.note), @sample_rate),
+          )
+      }
+    }
+  }
+
   if @fade.progress >= 1.0 and @next_tone.take() is some(tone) {
     @fade.from = replace(edit @fade.to, tone)
     @fade.progress = 0.0
   }
 
   block.fill(0.0)
-  for edit voice in @voices {
-    voice.add_to(edit block, @fade, @envelope, 1.0 / @sample_rate)
-  }
+  for edit voice in @voices { voice.add_to(edit block, @fade, @envelope, @sample_rate) }
 
   for edit sample in block { sample = limited(sample) }
   @fade.progress += F64(block.size) / @sample_rate / crossfade
@@ -67,9 +89,12 @@ pub fn Synth.fill(edit self, edit block: [F32]) {
 
 fn Voice.is_rising(self) -> Bool { @is_held or @age < shortest_note }
 
-// `tick` is the time from one sample to the next.
-fn Voice.add_to(edit self, edit block: [F32], fade: Fade, envelope: Envelope, tick: F64) {
-  step = pitch(@note) * tick
+fn Voice.add_to(edit self, edit block: [F32], fade: Fade, envelope: Envelope, rate: SampleRate) {
+  claim @note == old @note and @is_held == old @is_held
+  claim identical(@phase, phase_after(old @phase, block.size, pitch(@note), rate))
+
+  tick = 1.0 / rate  // The time from one sample to the next.
+  step = pitch(@note) / rate
   octaves = (0.5 / step).log2().floor().to_int_clamped()  // Up to half the sample rate.
   rise = tick / envelope.attack
   fall = inaudible.pow(tick / envelope.release)
