@@ -1,6 +1,9 @@
 // Makes the sound, a sample at a time. This runs on the browser's audio thread.
+import ./geometry { nearest }
 import ./note { Note, pitch }
+import ./spectrum { Percent, harmonics }
 import ./tone { Tone, blend }
+import ./wave { Wave, repeats_after }
 
 // A new tone fades in over this many seconds, which is too short to notice and too long to click.
 const crossfade = 0.01
@@ -21,20 +24,34 @@ pub data Envelope { attack: F64 = 0.01, release: F64 = 0.3 }
 
 pub type Command = press(Note) | release(Note) | tone(Tone) | envelope(Envelope)
 
+type Share = F64 where 0.0 <= it <= 1.0
+
 // The phase is how far through a cycle it is.
-type Voice { note: Note, is_held: Bool = true, phase: F64 = 0.0, level: F64 = 0.0, age: F64 = 0.0 }
+type Voice {
+  note: Note,
+  is_held: Bool = true,
+  phase: F64 = 0.0,
+  level: Share = 0.0,
+  age: F64 = 0.0,
+}
 
 pub type Synth {
   sample_rate: SampleRate,
   envelope: Envelope = Envelope {},
   voices: List<Voice> = [],
-  fade: Fade = Fade {},
+  fade: Fade,
   next_tone: Tone? = none,  // It waits here for the fade that's under way.
 }
+  // A fade is over in a hundredth of a second.
+  claim F64(@fade.length) <= @sample_rate / 100.0 + 1.0
 
-type Fade { from: Tone = Tone.silence(), to: Tone = Tone.silence(), progress: F64 = 1.0 }
+// Its length, and what's left of that, are in samples.
+type Fade { from: Tone = Tone.silence(), to: Tone = Tone.silence(), length: Size, left: Size = 0 }
+  claim @left <= @length
 
-pub fn Synth.new(sample_rate: SampleRate) -> Synth { Synth { sample_rate } }
+pub fn Synth.new(sample_rate: SampleRate) -> Synth {
+  Synth { sample_rate, fade: Fade { length: nearest(sample_rate * crossfade) } }
+}
 
 pub fn Synth.obey(edit self, take command: Command) {
   match take command {
@@ -51,6 +68,15 @@ pub fn Synth.obey(edit self, take command: Command) {
 fn Synth.press(edit self, note: Note) {
   at = @voices.find_where(voice => voice.note == note) else return @voices.push(Voice { note })
   @voices[at] = Voice { ..@voices[at], is_held: true, age: 0.0 }
+}
+
+// Whether the newest tone that it's been given is silent.
+spec fn Synth.is_hushed(self) -> Bool { (@next_tone else @fade.to).is_silent() }
+
+// At most how many samples may still have some of an older tone. A fade begins only with a block.
+spec fn Synth.lag(self, block_size: Size) -> Int {
+  if @next_tone is none { return @fade.left }
+  if @fade.left == 0 { @fade.length } else { @fade.left + block_size + @fade.length }
 }
 
 // Where a point has got to in its cycle, if it makes `hertz` cycles in each `rate` samples.
@@ -74,16 +100,23 @@ pub fn Synth.fill(edit self, edit block: [F32]) {
     }
   }
 
-  if @fade.progress >= 1.0 and @next_tone.take() is some(tone) {
+  // Each block brings the newest tone nearer, and once a silent one has arrived there's no sound.
+  claim @is_hushed() == old @is_hushed()
+  claim @lag(block.size) <= max(old @lag(block.size) - block.size, 0)
+  claim if old @is_hushed() and old @lag(block.size) == 0 {
+    every sample in block { sample == 0.0 }
+  }
+
+  if @fade.left == 0 and @next_tone.take() is some(tone) {
     @fade.from = replace(edit @fade.to, tone)
-    @fade.progress = 0.0
+    @fade.left = @fade.length
   }
 
   block.fill(0.0)
   for edit voice in @voices { voice.add_to(edit block, @fade, @envelope, @sample_rate) }
 
   for edit sample in block { sample = limited(sample) }
-  @fade.progress += F64(block.size) / @sample_rate / crossfade
+  @fade.left = max(@fade.left - block.size, 0)
   @voices.retain(voice => voice.is_rising() or voice.level > inaudible)
 }
 
@@ -92,15 +125,18 @@ fn Voice.is_rising(self) -> Bool { @is_held or @age < shortest_note }
 fn Voice.add_to(edit self, edit block: [F32], fade: Fade, envelope: Envelope, rate: SampleRate) {
   claim @note == old @note and @is_held == old @is_held
   claim identical(@phase, phase_after(old @phase, block.size, pitch(@note), rate))
+  claim if fade.left == 0 and fade.to.is_silent() {
+    every i in 0..block.size { (old block)[i] != 0.0 or block[i] == 0.0 }
+  }
 
   tick = 1.0 / rate  // The time from one sample to the next.
   step = pitch(@note) / rate
   octaves = (0.5 / step).log2().floor().to_int_clamped()  // Up to half the sample rate.
-  rise = tick / envelope.attack
-  fall = inaudible.pow(tick / envelope.release)
+  rise: Share = min(tick / envelope.attack, 1.0)
+  fall: Share = inaudible.pow(tick / envelope.release)
   for i in 0..block.size {
     @level = if @is_rising() { min(@level + rise, 1.0) } else { @level * fall }
-    height = fade.height_at(@phase, octaves, F64(i) * tick)
+    height = fade.height_at(@phase, octaves, i)
     block[i] += F32(height * @level * note_volume)
     @phase += step
     @phase -= @phase.floor()
@@ -108,11 +144,10 @@ fn Voice.add_to(edit self, edit block: [F32], fade: Fade, envelope: Envelope, ra
   }
 }
 
-fn Fade.height_at(self, phase: F64, octaves: Int, seconds_on: F64) -> F64 {
+fn Fade.height_at(self, phase: F64, octaves: Int, samples_on: Size) -> F64 {
   height = @to.height_at(phase, octaves)
-  progress = @progress + seconds_on / crossfade
-  if progress >= 1.0 { return height }
-  blend(@from.height_at(phase, octaves), height, progress)
+  if samples_on >= @left { return height }
+  blend(height, @from.height_at(phase, octaves), F64(@left - samples_on) / F64(@length))
 }
 
 // Leaves ordinary playing alone, and bends the peaks of a large chord so that they don't clip.
@@ -121,4 +156,34 @@ fn limited(sample: F32) -> F32 {
   over = sample.abs() - knee
   if over <= 0.0 { return sample }
   (knee + (1.0 - knee) * over / (over + 1.0 - knee)).copysign(sample)
+}
+
+// Whatever it was playing, and whichever keys are down, a synthesizer that's given the tone of a
+// lap within one color makes only zeros, once two fades and a block have gone by. This is here for
+// its claim, and the page doesn't call it.
+pub fn one_color_makes_only_zeros(
+  take synth: Synth,
+  wave: Wave,
+  melt: Percent,
+  take block: List<F32>,
+  blocks_before: Size,
+) -> List<F32> {
+  require wave.colors.all(crossed => crossed == wave.colors[0])
+  require blocks_before * block.size >= 2 * synth.fade.length + block.size
+  claim every sample in result { sample == 0.0 }
+
+  prove repeats_after(wave.colors, 1)
+  spec size = block.size
+  spec longest = 2 * synth.fade.length + size
+  synth.obey(:tone(Tone.of(harmonics(wave, melt))))
+  for done in 0..blocks_before {
+    invariant synth.is_hushed()
+      and block.size == size
+      and synth.lag(size) <= max(longest - done * size, 0)
+
+    synth.fill(edit block)
+  }
+
+  synth.fill(edit block)
+  block
 }

@@ -1,6 +1,7 @@
 import math { pi, tau }
 import ./flower { Flower }
 import ./orbit { Orbit }
+import ./patch { Shaping }
 import ./rod { Rod }
 import ./spectrum { bars, harmonics }
 import ./wave { Wave }
@@ -139,6 +140,25 @@ test "a held note takes the newest tone within a fiftieth of a second" {
   synth.obey(:tone(Tone.silence()))
   _ = synth.listen(21)
   expect synth.listen(10).all(sample => sample == 0.0)
+}
+
+test "a key that's held through a silence sounds again with the next tone" {
+  var synth = playing(Wave.of([:ruby]), a4)
+  expect synth.listen(500).all(sample => sample == 0.0)
+  synth.obey(:tone(Tone.of(harmonics(square(), 0))))
+  expect loudness_at(synth.steady_sound(), 440).is_near(0.2 * 4.0 / pi, 0.0001)
+}
+
+test "the lowest and highest notes end, at either end of each slider and of the sample rates" {
+  var synth = Synth(each(3_000.0, 768_000.0))
+  synth.obey(:envelope(Shaping { attack: each(0, 100), release: each(0, 100) }.envelope()))
+  synth.obey(:tone(Tone.of(harmonics(square(), 0))))
+  for command in [Command.press(0), :press(127), :release(0), :release(127)] { synth.obey(command) }
+
+  // The longest release is just over three seconds.
+  var block = List.filled(nearest(synth.sample_rate * 3.2), F32(0.0))
+  synth.fill(edit block)
+  expect synth.voices.is_empty() and block.all(sample => sample.abs() < 1.0)
 }
 
 test "turning the wave upside down doesn't click" {
