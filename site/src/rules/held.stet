@@ -1,6 +1,6 @@
 // Which notes are down, and what is holding each one. A note sounds until its last holder lets go.
 import ./note { Note }
-import ./synth { Command }
+import ./synth { Command, is_left_on }
 
 pub type Holder = computer_key(Text) | pointer(Int) | tap | audition | tune | latch(Note)
 
@@ -8,31 +8,54 @@ fn Holder.is_hand(self) -> Bool { self is :computer_key(_) | :pointer(_) | :tap 
 
 pub type Held { pub readonly by: Map<Holder, Note> = Map() }
 
-pub fn Held.new() -> Held { Held {} }
+pub fn Held.new() -> Held {
+  claim result.by.is_empty()
+
+  Held {}
+}
+
+pub spec fn Held.holds(self, note: Note) -> Bool {
+  any _, held in @by { held == note }
+}
 
 // A holder has one note at a time, so a finger that slides lets go of the key that it left.
-pub fn Held.press(edit self, holder: Holder, note: Note) { @by[holder] = note }
+pub fn Held.press(edit self, holder: Holder, note: Note) {
+  claim @by.get(holder) == note
+  claim every other: Holder { other == holder or @by.get(other) == (old @by).get(other) }
+
+  @by[holder] = note
+}
 
 pub fn Held.release(edit self, holder: Holder) {
   claim not @by.has(holder)
   claim every other, note in old @by { other == holder or @by.get(other) == note }
+  claim every other, _ in @by { (old @by).has(other) }
 
   _ = @by.swap_remove(holder)
 }
 
 // A latched note stays down after the hand has left it.
 pub fn Held.latch_hands(edit self) {
+  claim every holder, note in old @by { not holder.is_hand() or @by.get(:latch(note)) == note }
+  claim every _, note in @by { (old self).holds(note) }
+
   for holder, note in copy @by {
     if holder.is_hand() { @press(:latch(note), note) }
   }
 }
 
-pub fn Held.release_where(edit self, lets_go: fn(Holder) -> Bool) {
+pub fn Held.release_where(edit self, lets_go: pure fn(Holder) -> Bool) {
+  claim every holder: Holder {
+    @by.get(holder) == if lets_go(holder) { none } else { (old @by).get(holder) }
+  }
+
   @by.retain((holder, _) => not lets_go(holder))
 }
 
 // Each note once, from low to high.
 pub fn Held.notes(self) -> List<Note> {
+  claim every note: Note { result.has(note) == @holds(note) }
+
   var notes = List<Note>()
   for _, note in @by {
     if not notes.has(note) { notes.push(note) }
@@ -43,6 +66,15 @@ pub fn Held.notes(self) -> List<Note> {
 
 // What the synthesizer has to be told, to go from playing one set of notes to another.
 pub fn changes(before: [Note], after: [Note]) -> List<Command> {
+  claim every note: Note {
+    is_left_on(note, before.has(note), result) == after.has(note)
+  }
+
+  // A note that stays down isn't struck again.
+  claim every command in result {
+    if command is :press(note) { not before.has(note) }
+  }
+
   releases = before.filter(note => not after.has(note)).map(note => Command.release(note))
   releases + after.filter(note => not before.has(note)).map(note => Command.press(note))
 }

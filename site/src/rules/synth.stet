@@ -24,6 +24,21 @@ pub data Envelope { attack: F64 = 0.01, release: F64 = 0.3 }
 
 pub type Command = press(Note) | release(Note) | tone(Tone) | envelope(Envelope)
 
+// Whether a note is left on: the last command that names it decides.
+pub spec fn is_left_on(note: Note, was_on: Bool, commands: [Command]) -> Bool {
+  claim if not commands.has(:release(note)) { result == (was_on or commands.has(:press(note))) }
+  claim if not commands.has(:press(note)) {
+    result == (was_on and not commands.has(:release(note)))
+  }
+
+  last = commands.last() else return was_on
+  match last {
+    :press(named) if named == note => true
+    :release(named) if named == note => false
+    else => is_left_on(note, was_on, commands[..commands.size - 1])
+  }
+}
+
 type Share = F64 where 0.0 <= it <= 1.0
 
 // The phase is how far through a cycle it is.
@@ -53,7 +68,25 @@ pub fn Synth.new(sample_rate: SampleRate) -> Synth {
   Synth { sample_rate, fade: Fade { length: nearest(sample_rate * crossfade) } }
 }
 
-pub fn Synth.obey(edit self, take command: Command) {
+spec fn Synth.holds(self, note: Note) -> Bool {
+  any voice in @voices { voice.note == note and voice.is_held }
+}
+
+pub fn Synth.obey_all(edit self, commands: [Command]) {
+  claim every note: Note {
+    @holds(note) == is_left_on(note, (old self).holds(note), commands)
+  }
+
+  for done, command in commands {
+    invariant every note: Note {
+      @holds(note) == is_left_on(note, (old self).holds(note), commands[..done])
+    }
+
+    @obey(command)
+  }
+}
+
+fn Synth.obey(edit self, take command: Command) {
   match take command {
     :press(note) => @press(note)
     :release(note) => for edit voice in @voices {
@@ -87,6 +120,8 @@ spec fn phase_after(start: F64, samples: Size, hertz: F64, rate: F64) -> F64 {
 }
 
 pub fn Synth.fill(edit self, edit block: [F32]) {
+  claim every note: Note { @holds(note) == (old self).holds(note) }
+
   // Every key that's down plays cycles at its pitch, whatever the tone.
   claim every was in old @voices {
     if was.is_held {

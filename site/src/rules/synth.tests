@@ -153,7 +153,7 @@ test "the lowest and highest notes end, at either end of each slider and of the 
   var synth = Synth(each(3_000.0, 768_000.0))
   synth.obey(:envelope(Shaping { attack: each(0, 100), release: each(0, 100) }.envelope()))
   synth.obey(:tone(Tone.of(harmonics(square(), 0))))
-  for command in [Command.press(0), :press(127), :release(0), :release(127)] { synth.obey(command) }
+  synth.obey_all([:press(0), :press(127), :release(0), :release(127)])
 
   // The longest release is just over three seconds.
   var block = List.filled(nearest(synth.sample_rate * 3.2), F32(0.0))
@@ -185,6 +185,20 @@ test "letting go of one key leaves the other sounding" {
   _ = synth.listen(400)
   samples = synth.steady_sound()
   expect loudness_at(samples, 440) < 0.0001 and loudness_at(samples, 880) > 0.2
+}
+
+test "a key that's struck again as it fades sounds once, until it's let go" {
+  var synth = playing(square(), a4)
+  synth.obey(:release(a4))
+  _ = synth.listen(100)
+  synth.obey(:press(a4))
+  for _ in 0..4 {
+    expect loudness_at(synth.steady_sound(), 440).is_near(0.2 * 4.0 / pi, 0.0001)
+  }
+
+  synth.obey(:release(a4))
+  _ = synth.listen(310)
+  expect synth.listen(10).all(sample => sample == 0.0)
 }
 
 test "an armful of keys never clips" {

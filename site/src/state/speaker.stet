@@ -79,6 +79,6 @@ task deliver {
   loop {
     await until not @outbox.is_empty()
     commands = replace(edit @outbox, [])
-    await synth.run((edit it) => for command in commands { it.obey(command) })
+    await synth.run((edit it) => it.obey_all(commands))
   }
 }
