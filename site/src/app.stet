@@ -2,6 +2,7 @@
 import widgets/toasts { ToastList }
 import widgets/tooltips { Tooltips }
 import ./state/commands
+import ./state/keys
 import ./state/player
 import ./state/speaker { BrowserSpeaker, Speaker }
 import ./views/glass { Lighting }
@@ -16,6 +17,9 @@ import ./views/tools { Tools }
 import ./views/wave_chart { WaveChart }
 
 with Speaker = BrowserSpeaker {}
+
+// Nothing starts or stops a note, other than a change to the keys that are down.
+claim never uses Speaker.send except [keys.changed_aloud, player.send_setting]
 
 view Page() {
   <div

@@ -1,8 +1,10 @@
-// The notes that are being played. Every change to them goes to the speaker from here.
-import ../rules/held { Held, Holder, changes }
+// What starts and stops the notes, and the voice that they're played in.
+import ../rules/held { Held, Holder }
 import ../rules/note { Note }
 import ../rules/piano
 import ../rules/spectrum { Percent }
+import ../rules/synth { Command }
+import ./keys
 import ./mixer { Levels }
 import ./speaker { Speaker }
 import ./studio
@@ -11,7 +13,6 @@ import ./voice
 pub const lowest_octave = 2
 pub const highest_octave = 6
 
-var down = Held()
 var has_played = false
 
 pub var octave = 4
@@ -19,7 +20,7 @@ pub var volume: Percent = 80
 pub var is_holding = false
 pub var latest_note: Note = 60
 
-pub live notes = @down.notes()
+pub live notes = keys.down.notes()
 
 // The C that the computer's A key plays.
 pub live home_note: Note = 12 * (@octave + 1)
@@ -27,7 +28,7 @@ pub live home_note: Note = 12 * (@octave + 1)
 pub fn press(holder: Holder, note: Note) {
   @has_played = true
   @latest_note = note
-  change((edit it) => {
+  keys.change((edit it) => {
     it.release(:audition)
     it.press(holder, note)
   })
@@ -37,7 +38,7 @@ pub fn press(holder: Holder, note: Note) {
 pub fn strike(holder: Holder, note: Note) {
   if not @is_holding {
     press(holder, note)
-  } else if @down.by.has(:latch(note)) {
+  } else if keys.down.by.has(:latch(note)) {
     release(:latch(note))
   } else {
     press(:latch(note), note)
@@ -47,26 +48,20 @@ pub fn strike(holder: Holder, note: Note) {
 pub fn toggle_hold() {
   @is_holding = not @is_holding
   if @is_holding {
-    change((edit it) => it.latch_hands())
+    keys.change((edit it) => it.latch_hands())
   } else {
-    change((edit it) => it.release_where(holder => holder is :latch(_)))
+    keys.change((edit it) => it.release_where(holder => holder is :latch(_)))
   }
 }
 
-pub fn release_all() { change((edit it) => it = Held()) }
+pub fn release_all() { keys.change((edit it) => it = Held()) }
 
 // Sounds the latest note if no key is down, so that a drag can be heard. Any key takes over.
 pub fn audition() {
   if @notes.is_empty() { press(:audition, @latest_note) }
 }
 
-pub fn release(holder: Holder) { change((edit it) => it.release(holder)) }
-
-fn change(make_change: pure fn(edit Held)) {
-  before = @down.notes()
-  make_change(edit @down)
-  for command in changes(before, @down.notes()) { Speaker.send(command) }
-}
+pub fn release(holder: Holder) { keys.change((edit it) => it.release(holder)) }
 
 pub fn set_volume(volume: Percent) { @volume = volume }
 
@@ -89,7 +84,7 @@ pub fn key_up(event: KeyEvent) {
 }
 
 fn lift_hands() {
-  change((edit it) => it.release_where(holder => holder is :computer_key(_) | :pointer(_)))
+  keys.change((edit it) => it.release_where(holder => holder is :computer_key(_) | :pointer(_)))
 }
 
 // A key that's let go in another window is never reported.
@@ -100,18 +95,24 @@ task watch_focus {
   }
 }
 
+fn send_setting(command: Command) {
+  proved require command is :tone(_) | :envelope(_)
+
+  Speaker.send(command)
+}
+
 task send_tone {
   run while @has_played
   restart on voice.harmonics
 
-  Speaker.send(:tone(voice.tone))
+  send_setting(:tone(voice.tone))
 }
 
 task send_shaping {
   run while @has_played
   restart on studio.shaping, @volume
 
-  Speaker.send(:envelope(studio.shaping.envelope()))
+  send_setting(:envelope(studio.shaping.envelope()))
   Speaker.mix(Levels {
     room: F64(studio.shaping.room) / 100.0,
     volume: (F64(@volume) / 100.0).powi(2),
