@@ -71,6 +71,13 @@ pub fn bars(harmonics: [Harmonic], cycles_per_lap: Size) -> List<Bar> {
 
   claim every bar in result { bar.is_allowed or bar.strength == 0.0 }
 
+  // The allowed bars are the harmonics that are played, in order.
+  claim every i in 0..harmonics.size {
+    every bar in result {
+      if bar.number == (i + 1) * cycles_per_lap { identical(bar.strength, harmonics[i].strength()) }
+    }
+  }
+
   List.filled_by(
     max(usual_bar_count, cycles_per_lap),
     i => bar_at(i + 1, harmonics, cycles_per_lap),

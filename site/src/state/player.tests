@@ -1,5 +1,10 @@
 import test_tabs { BrowserTab, css, open_tab, role, wait }
 import ../helpers { FakeSpeaker, heard_tone, sounding }
+import ../rules/gallery
+import ../rules/orbit { Orbit }
+import ../rules/spectrum { harmonics }
+import ../rules/tone { Tone }
+import ../rules/wave { Wave }
 
 with test_tabs, Speaker = FakeSpeaker {}
 
@@ -85,6 +90,17 @@ test "a change to the orbit reaches a held note, without striking it again" {
   tab.type("Size", "100")
   expect heard_tone().is_silent()
   expect Speaker.send.calls.count(call => call.args.command is :press(_)) == 1
+}
+
+test "the speaker is sent the whole tone of the flower and the orbit that are shown" {
+  tab = open_tab("/")
+  tab.key_down("a")
+  for (label, position) in [("Size", "400"), ("Squeeze", "40"), ("Melt", "10")] {
+    tab.type(label, position)
+  }
+
+  wave = Wave.traced(gallery.lotus.flower, Orbit { radius: 400, squeeze: 40 })
+  expect heard_tone() == Tone.of(harmonics(wave, 10))
 }
 
 // The middle of a white key, near its front, in pixels. The leftmost of the 22 is number 0.
