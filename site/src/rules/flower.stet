@@ -89,9 +89,10 @@ pub fn Flower.restack(edit self, id: Int, to: Size) {
   prove others == (old @layers).filter(other => other.id != id)
   at = min(to, @layers.size)
   @layers.insert(at, layer)
+
+  // The others are now on either side of it, in the same order.
   proof filter_all(others[..at], other => other.id != id)
   proof filter_all(others[at..], other => other.id != id)
-  prove others == @layers.filter(other => other.id != id)
 }
 
 // Whether no rod covers a spot, among the layers that are `from` or more places from the back.

@@ -140,7 +140,6 @@ pub proof fn only_whole_cycles_match(wave: Wave, shift: Size) {
   common_turn(wave.colors, wave.cycle_length, shift)
   common = common_divisor(wave.cycle_length, shift)
   divides_both(wave.cycle_length, shift)
-  divides_multiple(common, wave.cycle_length, wave.colors.size)
   prove repeats_after(wave.colors, common)
 }
 
