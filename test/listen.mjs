@@ -51,7 +51,9 @@ function call(method, params, sessionId) {
   })
 }
 
-// This runs in the page, and copies each side of whatever is connected to the loudspeaker.
+// This runs in the page, and copies whatever is connected to the loudspeaker. The synthesizer is the
+// same on both sides, so their difference is the room's echo. The audio thread works that out, since
+// two sides that were read one after the other might be out of step.
 function eavesdrop() {
   const connect = AudioNode.prototype.connect
   let stereo, ears = []
@@ -61,19 +63,20 @@ function eavesdrop() {
         window.audio = this.context
         stereo = new GainNode(audio, { channelCount: 2, channelCountMode: "explicit" })
         const sides = stereo.connect(new ChannelSplitterNode(audio))
-        ears = [0, 1].map(side => sides.connect(new AnalyserNode(audio, { fftSize: 8192 }), side))
+        ears = [0, 1].map(() => sides.connect(new AnalyserNode(audio, { fftSize: 8192 }), 0))
+        sides.connect(new GainNode(audio, { gain: -1 }), 1).connect(ears[1])
       }
       connect.call(this, stereo)
     }
     return connect.call(this, target, ...rest)
   }
   window.listen = () => {
-    const [left, right] = [0, 1].map(side => {
+    const [left, difference] = [0, 1].map(ear => {
       const samples = new Float32Array(8192)
-      ears[side]?.getFloatTimeDomainData(samples)
+      ears[ear]?.getFloatTimeDomainData(samples)
       return [...samples]
     })
-    return { rate: window.audio?.sampleRate, time: window.audio?.currentTime, left, right }
+    return { rate: window.audio?.sampleRate, time: window.audio?.currentTime, left, difference }
   }
 }
 
@@ -117,7 +120,7 @@ async function openAfresh() {
   await eventually("the page loads", `!!document.querySelector(".piano")`, Boolean)
 }
 
-function loudnessAt({ rate, left: samples }, hertz) {
+function loudnessAt({ rate, left }, hertz, samples = left) {
   let cosine = 0, sine = 0
   samples.forEach((sample, i) => {
     const faded = sample * Math.sin(Math.PI * i / samples.length) ** 2
@@ -129,12 +132,10 @@ function loudnessAt({ rate, left: samples }, hertz) {
 
 const isA4 = sound =>
   loudnessAt(sound, 440) > 0.01 && [73.3, 220, 415, 466].every(hertz => loudnessAt(sound, hertz) < 0.001)
-const isSilent = ({ left, right }) => [...left, ...right].every(sample => Math.abs(sample) < 1e-6)
+const isSilent = ({ left, difference }) => [...left, ...difference].every(sample => Math.abs(sample) < 1e-6)
 const isAbout = (measured, expected) => Math.abs(measured / expected - 1) < 0.01
 
-// The synthesizer is the same in both ears, so what differs between them is the room's echo.
-const echoOfA4 = ({ rate, left, right }) =>
-  loudnessAt({ rate, left: left.map((sample, i) => sample - right[i]) }, 440)
+const echoOfA4 = sound => loudnessAt(sound, 440, sound.difference)
 
 async function pitchAndSilence() {
   await keyA4("keyDown")
