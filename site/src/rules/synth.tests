@@ -35,11 +35,11 @@ fn Synth.steady_sound(edit self) -> List<F32> {
   @listen(100)
 }
 
-fn loudness_at(samples: [F32], hertz: Int) -> F64 {
+fn loudness_at(samples: [F32], hertz: Int, sample_rate: Int = rate) -> F64 {
   var cosine = 0.0, sine = 0.0
   for i, sample in samples {
-    cosine += F64(sample) * (tau * F64(hertz * i) / F64(rate)).cos()
-    sine += F64(sample) * (tau * F64(hertz * i) / F64(rate)).sin()
+    cosine += F64(sample) * (tau * F64(hertz * i) / F64(sample_rate)).cos()
+    sine += F64(sample) * (tau * F64(hertz * i) / F64(sample_rate)).sin()
   }
 
   2.0 * cosine.hypot(sine) / F64(samples.size)
@@ -133,6 +133,29 @@ test "a high note has no overtone folded back from above hearing" {
   expect loudness_at(synth.steady_sound(), 23_360) < 0.00001
 }
 
+test "a note is nothing but its own harmonics, even when the next would only just fold back" {
+  // The 32nd harmonic of 440 Hz is 14,080 Hz, which is just over half of this rate.
+  sample_rate = 28_000
+  var synth = Synth(F64(sample_rate))
+  synth.obey_all([:tone(Tone.of(harmonics(spike(), 0))), :press(a4)])
+  _ = synth.listen(30)
+  samples = synth.listen(100)[..sample_rate / 10]
+  for hertz in 40..14_000 by 40 {
+    if hertz % 440 != 0 { expect loudness_at(samples, hertz, sample_rate) < 0.000001 }
+  }
+}
+
+test "the sound passes through each color's height, in the order that they're crossed" {
+  var synth = playing(Wave.of([:ruby, :jade, :amber, :cobalt, :ink, :pearl, :aqua]), 33)
+  samples = synth.listen(40)
+
+  // A cycle at 55 Hz is 18 ms, so the second is past the attack.
+  for i, height in [3.0, -1.0, 2.0, -3.0, 0.0, 1.0, -2.0] {
+    middle = nearest((1.0 + (F64(i) + 0.5) / 7.0) * F64(rate) / 55.0)
+    expect F64(samples[middle]).is_near(0.2 * height / 3.0, 0.003)
+  }
+}
+
 test "a held note takes the newest tone within a fiftieth of a second" {
   var synth = playing(square(), a4)
   _ = synth.listen(1)
@@ -199,6 +222,24 @@ test "a key that's struck again as it fades sounds once, until it's let go" {
   synth.obey(:release(a4))
   _ = synth.listen(310)
   expect synth.listen(10).all(sample => sample == 0.0)
+}
+
+test "a chord is the sum of its notes, and only its loudest peaks are bent" {
+  var chord = playing(square(), 48), sum = List.filled(rate / 10, F32(0.0))
+  for note in [48, 55, 60, 64, 67, 72] {
+    chord.obey(:press(note))
+    var alone = playing(square(), note)
+    for i, sample in alone.listen(100) { sum[i] += sample }
+  }
+
+  expect sum.any(sample => sample > 1.0) and sum.any(sample => sample < -1.0)
+  for i, sample in chord.listen(100) {
+    if sum[i].abs() <= 0.6 {
+      expect sample == sum[i]
+    } else {
+      expect sample * sum[i] > 0.0 and 0.6 <= sample.abs() <= sum[i].abs()
+    }
+  }
 }
 
 test "an armful of keys never clips" {
