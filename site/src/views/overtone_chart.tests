@@ -39,3 +39,10 @@ test "the bars stand on the baseline, evenly spaced" {
   // Each of the 48 has 7.75 of the chart's width, and five come before the sixth.
   expect tab.attribute(css(".pitch"), "transform") == "translate(38.75 0)"
 }
+
+test "an orbit within one color allows no overtone, and marks no pitch" {
+  tab = open_tab("/")
+  tab.type("Size", "100")
+  expect allowed(tab) == [] and tab.count(css(".canceled")) == 48
+  expect tab.count(css(".pitch")) == 0 and tab.count(css(".overtone text")) == 0
+}
