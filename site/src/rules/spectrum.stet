@@ -1,6 +1,8 @@
 // The overtones in a wave. The bars show these, and the synthesizer plays them.
 import math { pi, tau }
 import ./color { Color, tallest }
+import ./flower { Flower }
+import ./orbit { Orbit }
 import ./wave { Wave }
 
 // Enough to reach the top of hearing from the keyboard's low notes.
@@ -62,8 +64,8 @@ fn share_left(number: Int, melt: Percent) -> F64 {
 pub data Bar { key number: Int, is_allowed: Bool, strength: F64 }
 
 // There are always enough bars to reach the key's own pitch.
-pub fn bars(harmonics: [Harmonic], cycles_per_lap: Size) -> List<Bar> {
-  require cycles_per_lap >= 1
+pub fn bars(wave: Wave, harmonics: [Harmonic]) -> List<Bar> {
+  spec cycles_per_lap = wave.cycles_per_lap()
   claim result.size >= cycles_per_lap
   claim every i in 0..result.size {
     result[i].number == i + 1 and result[i].is_allowed == ((i + 1) % cycles_per_lap == 0)
@@ -78,16 +80,27 @@ pub fn bars(harmonics: [Harmonic], cycles_per_lap: Size) -> List<Bar> {
     }
   }
 
-  List.filled_by(
-    max(usual_bar_count, cycles_per_lap),
-    i => bar_at(i + 1, harmonics, cycles_per_lap),
-  )
+  List.filled_by(max(usual_bar_count, wave.cycles_per_lap()), i => bar_at(i + 1, wave, harmonics))
 }
 
-fn bar_at(number: Int, harmonics: [Harmonic], cycles_per_lap: Size) -> Bar {
+fn bar_at(number: Int, wave: Wave, harmonics: [Harmonic]) -> Bar {
+  cycles_per_lap = wave.cycles_per_lap()
   if number % cycles_per_lap != 0 { return Bar { number, is_allowed: false, strength: 0.0 } }
 
   // A silent wave has no harmonics.
   strength = harmonics.get(number / cycles_per_lap - 1)?.strength() else 0.0
   Bar { number, is_allowed: true, strength }
+}
+
+// The chart never allows an overtone that the flower's symmetry cancels, even while it's silent.
+pub proof fn canceled_is_never_allowed(flower: Flower, orbit: Orbit, harmonics: [Harmonic]) {
+  require orbit.x == 0, orbit.y == 0
+  claim if Wave.traced(flower, orbit) returns wave and bars(wave, harmonics) returns shown {
+    every bar in shown {
+      if bar.is_allowed {
+        (orbit.squeeze != 0 or bar.number % flower.repeats == 0)
+          and (flower.repeats % 2 != 0 or bar.number % 2 == 0)
+      }
+    }
+  }
 }

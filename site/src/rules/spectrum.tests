@@ -1,5 +1,3 @@
-import ./flower { Flower }
-import ./orbit { Orbit }
 import ./rod { Rod }
 
 test "half ruby and half cobalt is a square wave" {
@@ -33,7 +31,7 @@ test "each bar, allowed or not, matches what's really in the lap" {
     Rod { color: :amber, radius: 60, stretch: 300, distance: 430, angle: 2500 },
   ])
   wave = Wave.traced(flower, Orbit { x: each(0, 70), radius: 480, squeeze: each(0, 40), tilt: 20 })
-  for bar in bars(harmonics(wave, 0), wave.cycles_per_lap()) {
+  for bar in bars(wave, harmonics(wave, 0)) {
     expect bar.strength.is_near(measured_strength(wave.colors, bar.number), 0.0002)
   }
 }

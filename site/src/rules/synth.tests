@@ -107,7 +107,7 @@ test "a note has every harmonic up to the 256th or 12 kHz, as strong as its bar 
   var synth = playing(spike(), note)
   _ = synth.listen(30)
   samples = synth.listen(200)
-  shown = bars(harmonics(spike(), 0), 1)
+  shown = bars(spike(), harmonics(spike(), 0))
   for number in 1..=count {
     heard = loudness_at(samples, number * hertz) / 0.2
     in_spike = 4.0 * (pi * F64(number) / 1000.0).sin() / (pi * F64(number))

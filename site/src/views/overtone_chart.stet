@@ -11,7 +11,7 @@ const full_strength = 1.28
 
 pub view OvertoneChart() {
   live cycles = voice.wave.cycles_per_lap()
-  live all_bars = bars(voice.harmonics, @cycles)
+  live all_bars = bars(voice.wave, voice.harmonics)
   live spacing = chart_width / F64(@all_bars.size)
 
   // Only allowed bars are numbered, and no more than twelve of them.
