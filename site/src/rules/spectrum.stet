@@ -60,7 +60,7 @@ fn share_left(number: Int, melt: Percent) -> F64 {
 }
 
 // An overtone that ripples `number` times in a lap. The symmetry allows it only if it fits a whole
-// number of times into each cycle.
+// number of times into each cycle. A flat lap is the same however it's turned, so it allows none.
 pub data Bar { key number: Int, is_allowed: Bool, strength: F64 }
 
 // There are always enough bars to reach the key's own pitch.
@@ -68,7 +68,8 @@ pub fn bars(wave: Wave, harmonics: [Harmonic]) -> List<Bar> {
   spec cycles_per_lap = wave.cycles_per_lap()
   claim result.size >= cycles_per_lap
   claim every i in 0..result.size {
-    result[i].number == i + 1 and result[i].is_allowed == ((i + 1) % cycles_per_lap == 0)
+    result[i].number == i + 1
+      and result[i].is_allowed == (not wave.is_silent() and (i + 1) % cycles_per_lap == 0)
   }
 
   claim every bar in result { bar.is_allowed or bar.strength == 0.0 }
@@ -76,7 +77,9 @@ pub fn bars(wave: Wave, harmonics: [Harmonic]) -> List<Bar> {
   // The allowed bars are the harmonics that are played, in order.
   claim every i in 0..harmonics.size {
     every bar in result {
-      if bar.number == (i + 1) * cycles_per_lap { identical(bar.strength, harmonics[i].strength()) }
+      if bar.is_allowed and bar.number == (i + 1) * cycles_per_lap {
+        identical(bar.strength, harmonics[i].strength())
+      }
     }
   }
 
@@ -85,11 +88,11 @@ pub fn bars(wave: Wave, harmonics: [Harmonic]) -> List<Bar> {
 
 fn bar_at(number: Int, wave: Wave, harmonics: [Harmonic]) -> Bar {
   cycles_per_lap = wave.cycles_per_lap()
-  if number % cycles_per_lap != 0 { return Bar { number, is_allowed: false, strength: 0.0 } }
+  if wave.is_silent() or number % cycles_per_lap != 0 {
+    return Bar { number, is_allowed: false, strength: 0.0 }
+  }
 
-  // A silent wave has no harmonics.
-  strength = harmonics.get(number / cycles_per_lap - 1)?.strength() else 0.0
-  Bar { number, is_allowed: true, strength }
+  Bar { number, is_allowed: true, strength: harmonics[number / cycles_per_lap - 1].strength() }
 }
 
 // The chart never allows an overtone that the flower's symmetry cancels, even while it's silent.

@@ -28,11 +28,11 @@ pub view OvertoneChart() {
       for bar in @all_bars {
         <g
           class="overtone"
-          class.pitch={bar.number == @cycles}
+          class.pitch={bar.is_allowed and bar.number == @cycles}
           transform="translate({F64(bar.number - 1) * @spacing} 0)"
         >
           <Column bar={bar} width={@spacing * 0.8}/>
-          if bar.number == @cycles or bar.number % @numbered_every == 0 {
+          if bar.is_allowed and (bar.number == @cycles or bar.number % @numbered_every == 0) {
             <text x={@spacing * 0.4} y="13">{bar.number}</text>
           }
         </g>
