@@ -1,4 +1,4 @@
-import test_tabs { open_tab }
+import test_tabs { BrowserTab, open_tab }
 import ../helpers { drawn_orbit, rod_count }
 
 with test_tabs
@@ -39,4 +39,35 @@ test "a saved patch that breaks the rules isn't loaded" {
   tab.store(:local, "patch", text.replace(good, bad))
   tab.reload()
   expect tab.value("Repeats") == "6"
+}
+
+test "a run of arrow keys is still there after a reload" {
+  tab = open_tab("/")
+  for _ in 0..3 { tab.press_in("The slice", "right") }
+  tab.reload()
+  expect drawn_orbit(tab) == "translate(30 0) rotate(0) 480 by 480"
+}
+
+fn slide_there_and_back(tab: BrowserTab, label: Str, from: F64, to: F64) {
+  slider = tab.bounding_box(label)
+  tab.point_at(label, slider.width * from, slider.height / 2.0)
+  tab.pointer_down()
+  for share in [to, from] {
+    tab.point_at(label, slider.width * share, slider.height / 2.0)
+  }
+
+  tab.pointer_up()
+}
+
+// The browser reports no change for a slider that's let go where it was picked up.
+test "an orbit that Size pushed inward and shrank again is still there after a reload" {
+  tab = open_tab("/")
+  tab.click("Poppy")
+  slide_there_and_back(tab, "Size", 0.3, 0.5)
+  before = drawn_orbit(tab)
+  slide_there_and_back(tab, "Size", 0.3, 0.9)
+  pushed = drawn_orbit(tab)
+  expect pushed != before
+  tab.reload()
+  expect drawn_orbit(tab) == pushed
 }
