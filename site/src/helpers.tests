@@ -78,3 +78,9 @@ pub fn drag(tab: BrowserTab, from: (F64, F64), to: (F64, F64)) {
   pull(tab, from, to)
   tab.pointer_up()
 }
+
+// The whole patch that a tab has, as its link's code.
+pub fn shown_patch(tab: BrowserTab) -> Text {
+  tab.click("Copy link")
+  tab.copied()?.cut('#').1 else panic("no link was copied")
+}

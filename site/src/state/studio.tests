@@ -1,5 +1,5 @@
-import test_tabs { BrowserTab, open_tab }
-import ../helpers { drawn_orbit, rod_count }
+import test_tabs { BrowserTab, open_tab, wait }
+import ../helpers { drawn_orbit, rod_count, shown_patch }
 
 with test_tabs
 
@@ -70,4 +70,35 @@ test "an orbit that Size pushed inward and shrank again is still there after a r
   expect pushed != before
   tab.reload()
   expect drawn_orbit(tab) == pushed
+}
+
+type Step = nudge_orbit | add_and_nudge_rod | slide | take_daisy | undo | redo | pause
+
+fn Step.take_in(self, tab: BrowserTab) {
+  match self {
+    :nudge_orbit => {
+      tab.click("Orbit")
+      tab.press_in("The slice", "right")
+    }
+    :add_and_nudge_rod => {
+      tab.click("Add rods")
+      tab.press_in("The slice", "enter")
+      tab.click("Edit rods")
+      tab.press_in("The slice", "up")
+    }
+    :slide => tab.type("Room", if tab.value("Room") == "70" { "20" } else { "70" })
+    :take_daisy => tab.click("Daisy")
+    :undo => tab.press("ctrl+z")
+    :redo => tab.press("ctrl+shift+z")
+    :pause => wait(1s)
+  }
+}
+
+test "whatever was done, and however lately, the next visit has the same patch" (steps: [Step; 4]) {
+  set_time_limit(5m)
+  tab = open_tab("/")
+  for step in steps { step.take_in(tab) }
+  left = shown_patch(tab)
+  tab.close()
+  expect shown_patch(open_tab("/")) == left
 }
