@@ -21,6 +21,13 @@ pub live shaping = @patch.shaping
 pub live can_undo = @patch != @settled or @history.can_undo()
 pub live can_redo = @patch == @settled and @history.can_redo()
 
+// This doesn't wait for a step to be settled, since the page may be closed first.
+task save {
+  restart on @patch
+
+  if @patch != @saved.value { @saved.set(@patch) }
+}
+
 pub fn adjust_flower<R: Owned>(adjust: pure fn(edit Flower) -> R) -> R {
   adjust(edit @patch.flower)
 }
@@ -32,7 +39,6 @@ pub fn settle() {
   if @patch == @settled { return }
   @history.record(@settled)
   @settled = @patch
-  @saved.set(@patch)
 }
 
 // Takes back the adjustments that haven't been settled.
@@ -57,12 +63,10 @@ pub fn step_back() {
   settle()
   @history.undo(edit @settled)
   revert()
-  @saved.set(@patch)
 }
 
 pub fn step_forward() {
   settle()
   @history.redo(edit @settled)
   revert()
-  @saved.set(@patch)
 }

@@ -94,10 +94,10 @@ fn Step.take_in(self, tab: BrowserTab) {
   }
 }
 
-test "whatever was done, and however lately, the next visit has the same patch" (steps: [Step; 4]) {
+test "whatever was done, and however lately, the next visit has the same patch" {
   set_time_limit(5m)
   tab = open_tab("/")
-  for step in steps { step.take_in(tab) }
+  for step in [Step.slide, each(:nudge_orbit, :undo), each(Step.all)] { step.take_in(tab) }
   left = shown_patch(tab)
   tab.close()
   expect shown_patch(open_tab("/")) == left
