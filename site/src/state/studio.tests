@@ -102,3 +102,11 @@ test "whatever was done, and however lately, the next visit has the same patch" 
   tab.close()
   expect shown_patch(open_tab("/")) == left
 }
+
+test "a reload doesn't swap this tab's flower for another tab's" {
+  (mine, other) = (open_tab("/"), open_tab("/"))
+  mine.type("Repeats", "9")
+  other.click("Daisy")
+  mine.reload()
+  expect mine.value("Repeats") == "9"
+}
