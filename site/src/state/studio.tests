@@ -110,3 +110,14 @@ test "a reload doesn't swap this tab's flower for another tab's" {
   mine.reload()
   expect mine.value("Repeats") == "9"
 }
+
+test "each of two tabs reloads to its own patch, and a new one gets the last that was changed" {
+  set_time_limit(5m)
+  (first, second) = (open_tab("/"), open_tab("/"))
+  each(Step.pause, Step.add_and_nudge_rod).take_in(first)
+  each(Step.nudge_orbit, Step.slide, Step.take_daisy).take_in(second)
+  patches = [shown_patch(first), shown_patch(second)]
+  for tab in [second, first] { tab.reload() }
+  expect [shown_patch(first), shown_patch(second)] == patches
+  expect shown_patch(open_tab("/")) == patches[1]
+}
