@@ -7,10 +7,12 @@ import ../rules/gallery
 import ../rules/orbit { Orbit }
 import ../rules/patch { Patch, Shaping }
 
-// It's read only as the page opens, so that one tab never changes the flower in another.
-live saved = storage.slot("patch", gallery.lotus)
+// A new tab starts with the patch that was changed last. From then on it has one of its own, so
+// that one tab never changes the flower in another, even across a reload.
+live latest = storage.slot("patch", gallery.lotus)
+live own = storage.slot("patch", @latest.value, area: :session, shows_notice: false)
 
-pub var patch: Patch = @saved.value
+pub var patch: Patch = @own.value
 var settled: Patch = @patch
 var history = History<Patch>.new()
 
@@ -25,7 +27,8 @@ pub live can_redo = @patch == @settled and @history.can_redo()
 task save {
   restart on @patch
 
-  if @patch != @saved.value { @saved.set(@patch) }
+  if @patch != @own.value { @latest.set(@patch) }
+  @own.set(@patch)
 }
 
 pub fn adjust_flower<R: Owned>(adjust: pure fn(edit Flower) -> R) -> R {

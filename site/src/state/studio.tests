@@ -37,6 +37,7 @@ test "a saved patch that breaks the rules isn't loaded" {
   text = tab.stored(:local, "patch") else panic("nothing was saved")
   (good, bad) = each((`"repeats":5`, `"repeats":0`), (`"x":190`, `"x":990`), (`"id":1`, `"id":0`))
   tab.store(:local, "patch", text.replace(good, bad))
+  tab.store(:session, "patch", text.replace(good, bad))
   tab.reload()
   expect tab.value("Repeats") == "6"
 }
