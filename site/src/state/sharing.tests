@@ -23,3 +23,17 @@ test "a damaged link says so, and changes nothing" {
   expect tab.is_visible("That link is damaged, so its flower couldn't be opened.")
   expect tab.value("Repeats") == "6" and tab.is_disabled("Undo")
 }
+
+const friends_link = "/#5.3_-10.20.300.40.50_1.2.3.4.5_6.-1.80.200.500.3600"
+
+test "a link doesn't cost me the flower that I was making yesterday" {
+  yesterday = open_tab("/")
+  yesterday.type("Repeats", "9")
+  yesterday.close()
+  open_tab(friends_link).close()
+
+  tab = open_tab("/")
+  expect tab.value("Repeats") == "5"
+  tab.click("No. 1")
+  expect tab.value("Repeats") == "9"
+}
