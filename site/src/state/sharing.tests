@@ -1,5 +1,5 @@
-import test_tabs { open_tab }
-import ../helpers { drawn_orbit }
+import test_tabs { BrowserTab, css, open_tab }
+import ../helpers { drawn_orbit, shown_patch }
 
 with test_tabs
 
@@ -36,4 +36,42 @@ test "a link doesn't cost me the flower that I was making yesterday" {
   expect tab.value("Repeats") == "5"
   tab.click("No. 1")
   expect tab.value("Repeats") == "9"
+}
+
+// A link that's pasted into the open tab doesn't load the page again.
+fn follow_link(tab: BrowserTab, address: Str) -> BrowserTab {
+  if each(true, false) { return open_tab(address) }
+  tab.visit(address)
+  tab
+}
+
+test "whichever part of a patch was mine, it's on the shelf once a link has taken its place" {
+  set_time_limit(5m)
+  tab = open_tab("/")
+  tab.type(each("Repeats", "Squeeze", "Melt"), "9")
+  mine = shown_patch(tab)
+  linked = follow_link(tab, friends_link)
+  expect "/#{shown_patch(linked)}" == friends_link
+  linked.reload()
+  expect linked.texts(css(".shelf button"))[5..] == ["No. 1"]
+  linked.click("No. 1")
+  expect shown_patch(linked) == mine
+}
+
+test "a link adds nothing to the shelf if nothing would be lost" {
+  set_time_limit(5m)
+  tab = open_tab("/")
+  tab.type("Repeats", "9")
+  tab.click("Keep")
+  tab.click(each("No. 1", "Daisy"))
+  expect follow_link(tab, friends_link).texts(css(".shelf button"))[5..] == ["No. 1"]
+}
+
+// A link doesn't carry the rods' ids, so removing a rod makes this one come back with others.
+test "nor does a link to the flower that's already there" {
+  tab = open_tab("/")
+  tab.click("Edit rods")
+  tab.click("Rod 1, ink")
+  tab.click("Remove it")
+  expect follow_link(tab, "/#{shown_patch(tab)}").count(css(".shelf button")) == 5
 }
