@@ -2,6 +2,7 @@
 import json { Json }
 import storage
 import widgets/toasts
+import ../rules/gallery
 import ../rules/patch { Patch }
 
 pub data Keepsake is Json { key number: Int, patch: Patch }
@@ -9,6 +10,10 @@ pub data Keepsake is Json { key number: Int, patch: Patch }
 live saved = storage.slot("shelf", List<Keepsake>())
 
 pub live all = @saved.value
+
+pub fn is_on_shelf(patch: Patch) -> Bool {
+  gallery.exhibits.any(exhibit => exhibit.patch == patch) or @all.any(kept => kept.patch == patch)
+}
 
 pub fn keep(patch: Patch) {
   @saved.change(it => {

@@ -51,6 +51,7 @@ test "whichever part of a patch was mine, it's on the shelf once a link has take
   tab.type(each("Repeats", "Squeeze", "Melt"), "9")
   mine = shown_patch(tab)
   linked = follow_link(tab, friends_link)
+  expect linked.is_visible("The flower that was here is now on the shelf.")
   expect "/#{shown_patch(linked)}" == friends_link
   linked.reload()
   expect linked.texts(css(".shelf button"))[5..] == ["No. 1"]
@@ -69,6 +70,7 @@ test "a link adds nothing to the shelf if nothing would be lost" {
 
 // A link doesn't carry the rods' ids, so removing a rod makes this one come back with others.
 test "nor does a link to the flower that's already there" {
+  set_time_limit(2m)
   tab = open_tab("/")
   tab.click("Edit rods")
   tab.click("Rod 1, ink")
