@@ -122,3 +122,19 @@ test "each of two tabs reloads to its own patch, and a new one gets the last tha
   expect [shown_patch(first), shown_patch(second)] == patches
   expect shown_patch(open_tab("/")) == patches[1]
 }
+
+// Each repeat of a held arrow key is a step, so this is about half a minute on a slider.
+test "a flower that was replaced can still be brought back after a thousand steps" {
+  set_time_limit(5m)
+  tab = open_tab("/")
+  tab.type("Repeats", "2")
+  tab.click("Clear")
+  tab.focus("Room")
+  for _ in 0..500 {
+    tab.press("right")
+    tab.press("left")
+  }
+
+  for _ in 0..1001 { tab.press("ctrl+z") }
+  expect rod_count(tab) == 6 and tab.value("Repeats") == "2"
+}
