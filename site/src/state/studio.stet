@@ -14,7 +14,9 @@ live own = storage.slot("patch", @latest.value, area: :session, shows_notice: fa
 
 pub var patch: Patch = @own.value
 var settled: Patch = @patch
-var history = History<Patch>.new()
+
+// It forgets nothing, since an arrow key on a slider can make a thousand steps in half a minute.
+var history = History<Patch>.new(max_steps: Size.largest())
 
 pub live flower = @patch.flower
 pub live orbit = @patch.orbit
