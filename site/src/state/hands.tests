@@ -103,3 +103,13 @@ test "a handle that sticks out past the rim can still be dragged" {
   helpers.drag(tab, (0.0, -1040.0), (0.0, -560.0))
   expect drawn_orbit(tab) == "translate(0 0) rotate(0) 500 by 500"
 }
+
+test "the wheel sizes an orbit that's being dragged, and the drag goes on at that size" {
+  tab = open_tab("/")
+  pull(tab, (0.0, 0.0), (200.0, 0.0))
+  tab.scroll_by("The slice", 0.0, 100.0)
+  size = tab.value("Size")
+  expect size != "480"
+  tab.point_at("The slice", 250.0, 0.0)
+  expect drawn_orbit(tab) == "translate(250 0) rotate(0) {size} by {size}"
+}
