@@ -93,3 +93,19 @@ test "a handle never moves the orbit's center" (orbit: Orbit, x: i16, y: i16) {
   dragged = drag.follow(orbit, Point { x: F64(x), y: F64(y) }, 1.0)
   expect (dragged.x, dragged.y) == (orbit.x, orbit.y)
 }
+
+test "a drag changes only what its grip is for, whatever else has happened to the orbit" (
+  picked_up: Orbit,
+  orbit: Orbit,
+  grip: Grip,
+  x: i16,
+  y: i16,
+) {
+  var drag = Drag(picked_up, grip)
+  dragged = drag.follow(orbit, Point { x: F64(x), y: F64(y) }, 1.0)
+  expect dragged == match grip {
+    :body => Orbit { ..orbit, x: dragged.x, y: dragged.y }
+    :tip => Orbit { ..orbit, radius: dragged.radius, tilt: dragged.tilt }
+    :side => Orbit { ..orbit, squeeze: dragged.squeeze }
+  }
+}
