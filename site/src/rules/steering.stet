@@ -44,6 +44,8 @@ pub fn Drag.new(orbit: Orbit, grip: Grip) -> Drag {
 
 // `scale` is 1 unless two fingers are pinching.
 pub fn Drag.follow(edit self, orbit: Orbit, shift: Point, scale: F64) -> Orbit {
+  // The wheel may have sized it since the last move.
+  if nearest(@radius) != orbit.radius { @radius = F64(orbit.radius) }
   @place += shift
   @radius = (@radius * scale).clamp(F64(smallest_radius), F64(largest_radius))
   match @grip {
