@@ -24,7 +24,7 @@ pub view Help(on.close) {
     </ul>
     <h3>"Keys"</h3>
     <p>
-      "The row from A to ; is the white keys, and the row above is the black ones. With the focus on the slice, the arrows move the orbit or a rod, Enter adds a rod and Delete removes one."
+      "The row from A to ; is the white keys, and the row above is the black ones. With the focus on the keys, the arrows pick any one and Enter plays it. With the focus on the slice, the arrows move the orbit or a rod, Enter adds a rod and Delete removes one."
     </p>
     <shortcuts.Sheet commands={commands.all}/>
     <footer><button class="primary" on.click={on.close()}>"Back to the glass"</button></footer>

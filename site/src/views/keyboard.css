@@ -21,6 +21,9 @@ button {
   touch-action: none;
 }
 
+/* The ring is inside the key, or its neighbors would cover it. */
+button:focus-visible { outline: 3px solid #7c6bff; outline-offset: -5px }
+
 small { color: inherit; font-size: 0.62rem }
 
 .sharp { z-index: 1; background: linear-gradient(#171229, #372e60); color: #cdc6ec }

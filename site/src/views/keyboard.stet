@@ -17,6 +17,11 @@ live keys = if @window_width < width_for_three_octaves {
 // The note under each pointer that went down on the keys, or none if it has slid off them.
 var fingers = Map<Int, Note?>()
 
+// The keys are one stop for Tab, and the arrows move along them to the notes that have no letter.
+var last_focused: Note? = none
+
+live tab_stop = @keys.first_where(key => key.note == @last_focused)?.note else player.home_note
+
 task watch_width {
   loop {
     await Window.wait_for(["resize"])
@@ -47,7 +52,11 @@ fn lift(event: PointerEvent) {
   player.release(:pointer(event.id))
 }
 
-// A screen reader clicks a key without holding it.
+fn focus_key(note: Int) {
+  if @keys.any(key => key.note == note) { Window.focus("key-{note}") }
+}
+
+// Enter and a screen reader click a key without holding it.
 action tap(note: Note) {
   restart if running
 
@@ -77,13 +86,17 @@ view Ivory(piano_key: PianoKey) {
   <button
     class="plain"
     class.sharp={is_sharp(@note)}
-    tabindex="-1"
+    id="key-{@note}"
+    tabindex={if @note == @tab_stop { 0 } else { -1 }}
     aria-label={note_name(@note)}
     aria-pressed={player.notes.has(@note)}
     style.left="{piano_key.left * 100.0}%"
     style.width="{piano_key.width * 100.0}%"
     style.height="{if is_sharp(@note) { piano.sharp_length * 100.0 } else { 100.0 }}%"
     on.click={if event.click_count == 0 { tap(@note) }}
+    on.focus={@last_focused = @note}
+    on.keydown.left={focus_key(@note - 1)}
+    on.keydown.right={focus_key(@note + 1)}
   >
     if @note % 12 == 0 { <small>{note_name(@note)}</small> }
     if piano.letter_for(@note - player.home_note) is some(letter) { <b>{letter}</b> }
