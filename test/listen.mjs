@@ -115,7 +115,7 @@ async function eventually(what, expression, holds) {
 const hear = (what, holds) => eventually(what, "listen()", holds)
 
 async function openAfresh() {
-  await evaluate(`document.body.replaceChildren(); localStorage.clear()`)
+  await evaluate(`document.body.replaceChildren(); localStorage.clear(); sessionStorage.clear()`)
   await page("Page.navigate", { url: `http://127.0.0.1:${server.address().port}/` })
   await eventually("the page loads", `!!document.querySelector(".piano")`, Boolean)
 }
