@@ -235,6 +235,7 @@ async function interruptedByACall() {
   await eventually("the call begins", "audio.state", state => state === "suspended")
   await key("keyDown", "a")
   await eventually("during it, the page says that the sound couldn't start", warns, Boolean)
+  assert.doesNotMatch(await evaluate(`document.querySelector(".play-bar").innerText`), /https/)
   await key("keyUp", "a")
   await keyA4("keyUp")
   await evaluate(`delete audio.resume; audio.resume()`)
