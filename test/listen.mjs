@@ -209,40 +209,43 @@ async function roomAndVolume() {
   assert(end - release > 2, `the echo lasted only ${end - release} s`)
 }
 
-const warns = `[...document.querySelectorAll("[role=alert]")]
-  .some(alert => alert.innerText.includes("couldn't start the sound"))`
+const warning = `document.querySelector(".play-bar [role=alert]")?.innerText ?? ""`
+
+const warns = (what, message) => eventually(what, warning, text => text === message)
 
 async function withoutWebAudio() {
   await evaluate(`delete window.AudioContext`)
-  assert.equal(await evaluate(warns), false)
+  assert.equal(await evaluate(warning), "")
   await keyA4("keyDown")
-  await eventually("with no Web Audio, the page says that the sound couldn't start", warns, Boolean)
+  await warns("with no Web Audio, the page advises another browser",
+    "This browser couldn't start the sound. Try another browser.")
 }
 
 // A page that isn't served by https has no audio thread.
 async function withoutAudioThread() {
   await evaluate(`delete BaseAudioContext.prototype.audioWorklet`)
   await keyA4("keyDown")
-  await eventually("with no audio thread, the page says that the sound couldn't start", warns, Boolean)
+  await warns("with no audio thread, the page advises https",
+    "This browser couldn't start the sound. Check that the page's address begins with https.")
 }
 
 // During a call, a phone suspends the sound and refuses to resume it. It comes back afterward.
 async function interruptedByACall() {
   await keyA4("keyDown")
   await hear("a note sounds before a call", isA4)
-  assert.equal(await evaluate(warns), false)
+  assert.equal(await evaluate(warning), "")
   await evaluate(`audio.suspend(); audio.resume = () => Promise.reject(new DOMException("", "InvalidStateError"))`)
   await eventually("the call begins", "audio.state", state => state === "suspended")
   await key("keyDown", "a")
-  await eventually("during it, the page says that the sound couldn't start", warns, Boolean)
-  assert.doesNotMatch(await evaluate(`document.querySelector(".play-bar").innerText`), /https/)
+  await warns("during it, the page says that the sound is paused",
+    "This browser has paused the sound, as it does during a call. Play a key to try again.")
   await key("keyUp", "a")
   await keyA4("keyUp")
   await evaluate(`delete audio.resume; audio.resume()`)
   await hear("the keys that were let go during it aren't stuck", isSilent)
   await keyA4("keyDown")
   await hear("the next key sounds", isA4)
-  await eventually("the message goes", warns, shows => shows === false)
+  await warns("the message goes", "")
 }
 
 const checks = [
