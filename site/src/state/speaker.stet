@@ -16,14 +16,20 @@ pub BrowserSpeaker is Speaker {
   fn mix(self, levels: Levels) { set_levels(levels) }
 }
 
-// This browser can't make the sound at all.
-var is_unavailable = false
+pub type Trouble = no_web_audio | no_audio_thread | refused
+
+// Why this browser can't make the sound at all.
+var lasting_trouble: Trouble? = none
 
 // It won't for now, as during a call. Commands still go through, or a key that's let go meanwhile
 // would be stuck when the sound came back.
 var is_refused = false
 
-pub live has_failed = @is_unavailable or @is_refused
+pub live trouble: Trouble? = if @lasting_trouble is none and @is_refused {
+  :refused
+} else {
+  @lasting_trouble
+}
 
 // A browser allows sound only after a click or a key press, so this is made for the first note.
 var audio: AudioContext? = none
@@ -40,8 +46,8 @@ fn set_levels(levels: Levels) {
 }
 
 fn post(command: Command) {
-  if not window.supports("AudioContext") { @is_unavailable = true }
-  if @is_unavailable { return }
+  if not window.supports("AudioContext") { @lasting_trouble = :no_web_audio }
+  if @lasting_trouble is not none { return }
   if @audio is none { @audio = AudioContext() }
 
   // Only the newest tone matters, and each one is large.
@@ -71,7 +77,7 @@ task deliver {
   context = @audio else return
   rate = context.sample_rate
   var (node, synth) = await sound.keep(context, () => Synth(rate), Synth.fill) else {
-    @is_unavailable = true
+    @lasting_trouble = :no_audio_thread
     return
   }
 

@@ -3,7 +3,7 @@ import icons { Icon }
 import ../rules/note { Note, note_name, pitch }
 import ../rules/wave { Wave }
 import ../state/player
-import ../state/speaker
+import ../state/speaker { Trouble }
 import ../state/tune
 import ../state/voice
 
@@ -22,10 +22,8 @@ pub view PlayBar() {
       />
       "Hold"
     </label>
-    if speaker.has_failed {
-      <p class="danger" role="alert">
-        "This browser couldn't start the sound. Check that the page's address begins with https."
-      </p>
+    if speaker.trouble is some(trouble) {
+      <p class="danger" role="alert">{advice(trouble)}</p>
     } else {
       <p class="pace">{pace(player.latest_note, voice.wave)}</p>
     }
@@ -60,6 +58,12 @@ pub view PlayBar() {
       />
     </div>
   </div>
+}
+
+table advice(trouble: Trouble) -> Str {
+  :no_web_audio    => "This browser couldn't start the sound. Try another browser."
+  :no_audio_thread => "This browser couldn't start the sound. Check that the page's address begins with https."
+  :refused         => "This browser has paused the sound, as it does during a call. Play a key to try again."
 }
 
 fn pace(note: Note, wave: Wave) -> Text {
