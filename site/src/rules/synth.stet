@@ -205,7 +205,7 @@ pub fn one_color_makes_only_zeros(
 ) -> List<F32> {
   require wave.colors.all(crossed => crossed == wave.colors[0])
   require blocks_before * block.size >= 2 * synth.fade.length + block.size
-  claim every sample in result { sample == 0.0 }
+  claim result.size == old block.size and every sample in result { sample == 0.0 }
 
   prove repeats_after(wave.colors, 1)
   spec size = block.size
