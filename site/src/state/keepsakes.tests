@@ -1,4 +1,5 @@
 import test_tabs { BrowserTab, css, open_tab }
+import ../helpers { rod_count, shown_patch }
 
 with test_tabs
 
@@ -37,4 +38,41 @@ test "a double click on Keep doesn't go on to discard the flower" {
   tab = open_tab("/")
   tab.double_click("Keep")
   expect kept_names(tab) == ["No. 1"]
+}
+
+const shelved = "The flower that was here is now on the shelf."
+
+fn add_rod(tab: BrowserTab) {
+  tab.click("Add rods")
+  tab.press_in("The slice", "enter")
+}
+
+fn move_orbit(tab: BrowserTab) {
+  tab.click("Orbit")
+  tab.press_in("The slice", "right")
+}
+
+test "a flower that I made outlasts a look at another, and browsing doesn't crowd the shelf" {
+  set_time_limit(2m)
+  tab = open_tab("/")
+  add_rod(tab)
+  tab.click("Daisy")
+  expect tab.is_visible(shelved)
+  tab.reload()
+  tab.click("No. 1")
+  expect rod_count(tab) == 7
+
+  tab.click("Poppy")
+  move_orbit(tab)
+  for label in ["Surprise", "Surprise", "Surprise", "Lotus"] { tab.click(label) }
+  expect kept_names(tab) == ["No. 1"] and not tab.is_visible(shelved)
+
+  tab.click("Surprise")
+  tab.click(if tab.is_checked("Ground: Ink") { "Ground: Ruby" } else { "Ground: Ink" })
+  mine = shown_patch(tab)
+  tab.reload()
+  tab.click("Aster")
+  expect kept_names(tab) == ["No. 1", "No. 2"]
+  tab.click("No. 2")
+  expect shown_patch(tab) == mine
 }
