@@ -1,5 +1,7 @@
+import random
 import test_tabs { BrowserTab, css, open_tab }
 import ../helpers { rod_count, shown_patch }
+import ../rules/link
 
 with test_tabs
 
@@ -75,4 +77,153 @@ test "a flower that I made outlasts a look at another, and browsing doesn't crow
   expect kept_names(tab) == ["No. 1", "No. 2"]
   tab.click("No. 2")
   expect shown_patch(tab) == mine
+}
+
+test "whichever part of the glass is mine, it's shelved with its orbit and sound" {
+  set_time_limit(5m)
+  tab = open_tab("/")
+  tab.click(each("Daisy", "Surprise"))
+  each(Step.add_rod, Step.nudge_rod, Step.change_repeats, Step.change_ground).take_in(tab)
+  move_orbit(tab)
+  tab.type("Melt", "9")
+  mine = shown_patch(tab)
+  tab.click(each("Poppy", "Surprise"))
+  expect tab.is_visible(shelved) and shown_patch(tab) != mine
+  tab.reload()
+  expect kept_names(tab) == ["No. 1"]
+  tab.click("No. 1")
+  expect shown_patch(tab) == mine
+}
+
+type Step =
+  | add_rod
+  | nudge_rod
+  | change_repeats
+  | change_ground
+  | move_orbit
+  | clear
+  | undo
+  | reload
+  | surprise
+  | take_poppy
+  | take_last
+
+fn Step.take_in(self, tab: BrowserTab) {
+  match self {
+    :add_rod => add_rod(tab)
+    :nudge_rod => if rod_count(tab) > 0 {
+      tab.click("Edit rods")
+      tab.click(css(".layers > li:last-of-type .layer"))
+      tab.press_in("The slice", "up")
+    }
+    :change_repeats => tab.type("Repeats", if tab.value("Repeats") == "2" { "3" } else { "2" })
+    :change_ground =>
+      tab.click(if tab.is_checked("Ground: Ink") { "Ground: Ruby" } else { "Ground: Ink" })
+    :move_orbit => move_orbit(tab)
+    :clear => if rod_count(tab) > 0 { tab.click("Clear") }
+    :undo => tab.press("ctrl+z")
+    :reload => tab.reload()
+    :surprise => tab.click("Surprise")
+    :take_poppy => tab.click("Poppy")
+    :take_last => tab.click(css(".shelf button:last-of-type"))
+  }
+}
+
+// A patch's repeats, ground and rods, as they'd be in a link with nothing else.
+fn glass_of(patch: Patch) -> Text {
+  link.code_of(Patch { ..gallery.lotus, flower: patch.flower })
+}
+
+fn patch_in(tab: BrowserTab) -> Patch {
+  link.patch_of(shown_patch(tab)) else panic("the link is damaged")
+}
+
+// These run in Chromium, so there are a few long runs and not hundreds of short ones.
+test "after any run of steps, the shelf has just the glass that would have been lost" {
+  set_time_limit(10m)
+  var dice = random.new(each(0..6))
+  steps = List.filled_by(30, _ => Step.all[dice.below(Step.all.size)])
+  tab = open_tab("/")
+  var needs_no_keeping = Set.of(gallery.exhibits.map(exhibit => glass_of(exhibit.patch)))
+  var expected = List<Patch>()
+  for step in steps {
+    if step is :surprise | :take_poppy | :take_last {
+      own = patch_in(tab)
+      if rod_count(tab) > 0 and not needs_no_keeping.has(glass_of(own)) {
+        needs_no_keeping.add(glass_of(own))
+        expected.push(own)
+      }
+    }
+
+    step.take_in(tab)
+    if step == :surprise { needs_no_keeping.add(glass_of(patch_in(tab))) }
+    expect kept_names(tab).size == expected.size
+  }
+
+  for i, patch in expected {
+    tab.click("No. {i + 1}")
+    expect patch_in(tab) == patch
+  }
+}
+
+test "a surprise that I haven't changed isn't shelved, however I came back to it" {
+  set_time_limit(5m)
+  var tab = open_tab("/")
+  tab.click("Surprise")
+  move_orbit(tab)
+  match each("reload", "new tab", "undo", "change back") {
+    "reload" => tab.reload()
+    "new tab" => tab = open_tab("/")
+    "undo" => for label in ["Surprise", "Undo"] { tab.click(label) }
+    else => for repeats in ["2", tab.value("Repeats")] { tab.type("Repeats", repeats) }
+  }
+
+  tab.click("Lotus")
+  expect kept_names(tab).is_empty()
+}
+
+// A link doesn't carry the rods' ids, so removing a rod makes this one come back with others.
+test "glass that's on the shelf isn't shelved again because its rods are numbered differently" {
+  tab = open_tab("/")
+  for label in ["Edit rods", "Rod 1, ink", "Remove it", "Keep"] { tab.click(label) }
+  tab.visit("/#{shown_patch(tab)}")
+  tab.click("Daisy")
+  expect kept_names(tab) == ["No. 1"]
+}
+
+test "my flower is shelved again if another tab has discarded it" {
+  mine = open_tab("/")
+  add_rod(mine)
+  mine.click("Keep")
+  open_tab("/").click("Discard")
+  mine.click("Daisy")
+  mine.reload()
+  mine.click("No. 1")
+  expect rod_count(mine) == 7
+}
+
+test "my flower stays where it is while the shelf can't be saved" {
+  set_time_limit(2m)
+  tab = open_tab("/")
+  add_rod(tab)
+  tab.set_storage_full(true)
+  for label in ["Daisy", "Daisy", "Surprise"] { tab.click(label) }
+  expect tab.has_text(css(".toasts"), "couldn't save the shelf") and not tab.is_visible(shelved)
+  expect rod_count(tab) == 7
+  tab.visit("/#5.3_-10.20.300.40.50_1.2.3.4.5_6.-1.80.200.500.3600")
+  expect rod_count(tab) == 7
+
+  tab.set_storage_full(false)
+  tab.click("Daisy")
+  expect rod_count(tab) == 5
+  tab.reload()
+  tab.click("No. 1")
+  expect rod_count(tab) == 7
+}
+
+test "a full browser doesn't stop me from browsing" {
+  tab = open_tab("/")
+  tab.set_storage_full(true)
+  for label in ["Keep", "Surprise", "Surprise", "Daisy"] { tab.click(label) }
+  expect tab.value("Repeats") == "12" and kept_names(tab) == ["No. 1"]
 }
