@@ -2,9 +2,11 @@
 import widgets/toasts { ToastList }
 import widgets/tooltips { Tooltips }
 import ./state/commands
+import ./state/keepsakes
 import ./state/keys
 import ./state/player
 import ./state/speaker { BrowserSpeaker, Speaker }
+import ./state/studio
 import ./views/glass { Lighting }
 import ./views/keyboard { Keyboard }
 import ./views/overtone_chart { OvertoneChart }
@@ -20,6 +22,9 @@ with Speaker = BrowserSpeaker {}
 
 // Nothing starts or stops a note, other than a change to the keys that are down.
 claim never uses Speaker.send except [keys.changed_aloud, player.send_setting]
+
+// No flower is swapped for another, other than by the code that looks after the shelf.
+claim never uses studio.change except [keepsakes.replace_own, studio.change_orbit]
 
 view Page() {
   <div

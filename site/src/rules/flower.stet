@@ -28,6 +28,19 @@ pub fn Flower.new(repeats: Repeats, ground: Color, rods: [Rod] = []) -> Flower {
   flower
 }
 
+// From back to front.
+pub fn Flower.rods(self) -> List<Rod> { @layers.map(layer => layer.rod) }
+
+// The layers' ids aren't part of the glass, and a link doesn't carry them.
+pub fn Flower.has_same_glass(self, other: Flower) -> Bool {
+  @repeats == other.repeats and @ground == other.ground and @rods() == other.rods()
+}
+
+// A flower that isn't shelved because the same glass is there has lost no spot of its color.
+pub proof fn same_glass_looks_the_same(flower: Flower, other: Flower, spot: Spot) {
+  claim if flower.has_same_glass(other) { flower.color_at(spot) == other.color_at(spot) }
+}
+
 // Puts a rod in front of the others and returns its id, or none if the bundle is full.
 pub fn Flower.add(edit self, rod: Rod) -> Int? {
   claim (result is none) == (old @layers.size == most_rods)

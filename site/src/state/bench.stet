@@ -3,10 +3,7 @@ import widgets/toasts
 import ../rules/color { Color }
 import ../rules/flower { Flower, most_rods }
 import ../rules/geometry { Repeats, wedge }
-import ../rules/orbit { Orbit }
-import ../rules/patch { Patch }
 import ../rules/rod { Rod }
-import ../rules/wildflower { petal_distance, wildflower }
 import ./studio
 
 pub table Tool | label: Str {
@@ -53,9 +50,4 @@ pub fn change_ground(ground: Color) { studio.change_flower((edit it) => it.groun
 pub fn clear() {
   studio.change_flower((edit it) => it = Flower(it.repeats, it.ground))
   @tool = :add_rods
-}
-
-pub fn surprise() {
-  flower = wildflower(Random.below(1_000_000_000))
-  studio.change(Patch { ..studio.patch, flower, orbit: Orbit { radius: petal_distance } })
 }

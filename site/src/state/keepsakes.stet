@@ -1,17 +1,28 @@
-// The flowers that the player has put on the shelf, which this browser remembers.
+// The flowers that the player has put on the shelf, which this browser remembers. Undo goes with
+// the tab, so a flower of theirs is put there before another takes its place.
 import json { Json }
 import storage
 import widgets/toasts
+import ../rules/flower { Flower }
 import ../rules/gallery
+import ../rules/link
+import ../rules/orbit { Orbit }
 import ../rules/patch { Patch }
+import ../rules/wildflower { petal_distance, wildflower }
+import ./studio
 
 pub data Keepsake is Json { key number: Int, patch: Patch }
 
 live saved = storage.slot("shelf", List<Keepsake>())
 
+// The seed of each flower that Surprise has made, since Undo or another tab can bring any back.
+data Surprises is Json { seeds: List<Int> = [] }
+
+live surprises = storage.slot("surprises", Surprises {}, shows_notice: false)
+
 pub live all = @saved.value
 
-pub fn is_on_shelf(patch: Patch) -> Bool {
+fn is_on_shelf(patch: Patch) -> Bool {
   gallery.exhibits.any(exhibit => exhibit.patch == patch) or @all.any(kept => kept.patch == patch)
 }
 
@@ -29,4 +40,53 @@ pub action discard(keepsake: Keepsake) {
   if await toasts.show_with_button("No. {keepsake.number} is off the shelf.", "Put it back") {
     keep(keepsake.patch)
   }
+}
+
+pub fn try_patch(patch: Patch) {
+  own = studio.flower
+  is_kept = @all.any(kept => kept.patch.flower.has_same_glass(own))
+  replace_own(patch, shelves_own: not is_kept and is_handmade(own))
+}
+
+pub fn try_surprise() {
+  seed = Random.below(1_000_000_000)
+  @surprises.change(it => it.seeds.push(seed))
+  flower = wildflower(seed)
+  try_patch(Patch { ..studio.patch, flower, orbit: Orbit { radius: petal_distance } })
+}
+
+// Someone who follows a link hasn't asked to give up even their orbit or their sound.
+pub fn try_link(shared: Patch) {
+  own = studio.patch
+  is_same = link.code_of(own) == link.code_of(shared)
+  replace_own(shared, shelves_own: not is_same and not is_on_shelf(own))
+}
+
+fn is_handmade(flower: Flower) -> Bool {
+  not flower.layers.is_empty()
+    and not gallery.exhibits.any(exhibit => exhibit.patch.flower.has_same_glass(flower))
+    and @surprises.value.seeds.last_where(seed => wildflower(seed).has_same_glass(flower)) is none
+}
+
+fn replace_own(patch: Patch, shelves_own: Bool) {
+  // A shelf that couldn't be saved still shows its flowers until a reload, so it's tried again.
+  if shelves_own {
+    keep(studio.patch)
+  } else if @saved.has_failed {
+    @saved.change(_ => {})
+  }
+
+  if @saved.has_failed and is_handmade(studio.flower) {
+    toasts.show(
+      "This browser couldn't save the shelf, so your flower stays here. Discard another to make room, or Clear this one.",
+      kind: :warning,
+    )
+    return
+  }
+
+  if shelves_own and not @saved.has_failed {
+    toasts.show("The flower that was here is now on the shelf.")
+  }
+
+  studio.change(patch)
 }

@@ -3,7 +3,6 @@ import browser
 import router
 import widgets/toasts
 import ../rules/link
-import ../rules/patch { Patch }
 import ./keepsakes
 import ./studio
 
@@ -22,21 +21,10 @@ task open_link {
   run while not router.fragment().is_empty()
 
   match link.patch_of(router.fragment()) {
-    some(shared) => receive(shared)
+    some(shared) => keepsakes.try_link(shared)
     none => toasts.show("That link is damaged, so its flower couldn't be opened.", kind: :warning)
   }
 
   // If the code stayed in the address, a reload would throw away whatever was done since.
   router.replace("/")
-}
-
-// Someone who follows a link hasn't asked to give up their own flower, and Undo goes with the tab.
-fn receive(shared: Patch) {
-  own = studio.patch
-  if link.code_of(own) != link.code_of(shared) and not keepsakes.is_on_shelf(own) {
-    keepsakes.keep(own)
-    toasts.show("The flower that was here is now on the shelf.")
-  }
-
-  studio.change(shared)
 }

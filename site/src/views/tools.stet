@@ -3,6 +3,7 @@ import icons { Icon }
 import widgets/tabs
 import ../rules/geometry { most_repeats }
 import ../state/bench { Tool }
+import ../state/keepsakes
 import ../state/studio
 import ./orbit_panel { OrbitPanel }
 import ./rod_panels { AddPanel, EditPanel }
@@ -54,7 +55,7 @@ view FlowerPanel() {
       <button disabled={@flower.layers.is_empty()} on.click={bench.clear()}>
         <Icon name={icons.eraser}/>"Clear"
       </button>
-      <button on.click={bench.surprise()}><Icon name={icons.dices}/>"Surprise"</button>
+      <button on.click={keepsakes.try_surprise()}><Icon name={icons.dices}/>"Surprise"</button>
     </div>
   </section>
 }
