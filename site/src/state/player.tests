@@ -215,3 +215,13 @@ test "a key that's pressed where it's drawn plays the note that it's named for" 
     tab.pointer_up()
   }
 }
+
+// Six matching rods are halfway between six others, and a hair farther out.
+const near_repeat = "/#6.0_0.0.560.0.0_0.25.0.0.0_6.-1.80.100.600.0_6.-1.80.100.602.3600"
+
+test "a lap that nearly repeats isn't slowed, and the page says what's mostly heard" {
+  tab = open_tab(near_repeat)
+  tab.press("h")
+  expect tab.texts(css(".pace"))
+    == ["A4 is 440.0 Hz, but mostly 880.0 Hz: 73.3 laps a second, with 6 cycles in each"]
+}
