@@ -209,6 +209,26 @@ async function roomAndVolume() {
   assert(end - release > 2, `the echo lasted only ${end - release} s`)
 }
 
+const open = code => evaluate(`location.hash = "${code}"`)
+
+const says = (what, words) =>
+  eventually(what, `document.querySelector(".pace").innerText`, text => text.startsWith(words))
+
+// A headset may run at 16 kHz, where A6 has only four harmonics. Just off center, a flower of six
+// is mostly its sixth, which A4 still has room for.
+async function mostlyAtALowSampleRate() {
+  await evaluate(`window.AudioContext = class extends AudioContext {
+    constructor() { super({ sampleRate: 16_000 }) }
+  }`)
+  await open("6.0_10.0.560.0.0_0.0.0.0.0_6.-1.80.100.600.0")
+  await keyA4("keyDown")
+  await says("the line names A4's sixth harmonic", "A4 is 440.0 Hz, but mostly 2640.0 Hz:")
+  await hear("that's what is heard", sound => loudnessAt(sound, 2640) > 10 * loudnessAt(sound, 440))
+  await keyA4("keyUp")
+  for (const letter of "xxh") await key("keyDown", letter)
+  await says("it doesn't name A6's, which isn't played", "A6 is 1760.0 Hz:")
+}
+
 const warning = `document.querySelector(".play-bar [role=alert]")?.innerText ?? ""`
 
 const warns = (what, message) => eventually(what, warning, text => text === message)
@@ -253,6 +273,7 @@ const checks = [
   mouseLostOnTheKeys,
   lowNoteAndOvertones,
   roomAndVolume,
+  mostlyAtALowSampleRate,
   withoutWebAudio,
   withoutAudioThread,
   interruptedByACall,
