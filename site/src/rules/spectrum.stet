@@ -59,6 +59,30 @@ fn share_left(number: Int, melt: Percent) -> F64 {
   1.0 / (1.0 + (F64(number - 1) * heat).powi(2))
 }
 
+// In billionths, so that rounding neither breaks a tie nor makes an overtone out of nothing.
+fn Harmonic.level(self) -> Int {
+  (@strength() * 1e9).round().to_int_clamped(0, 1_000_000_000_000)
+}
+
+// The number of the strongest harmonic, if it's over ten times as strong as the first, which is the
+// key's own pitch. The lower wins a tie.
+pub fn drowning_overtone(played: [Harmonic]) -> Int? {
+  claim (result is none) == every other in played { other.level() <= 10 * played[0].level() }
+  claim if result is some(number) {
+    2 <= number <= played.size
+      and (every other in played { other.level() <= played[number - 1].level() })
+      and every lower in 0..number - 1 { played[lower].level() < played[number - 1].level() }
+  }
+
+  if played.is_empty() { return none }
+  var strongest = 0
+  for i in 1..played.size {
+    if played[i].level() > played[strongest].level() { strongest = i }
+  }
+
+  if played[strongest].level() > 10 * played[0].level() { strongest + 1 } else { none }
+}
+
 // An overtone that ripples `number` times in a lap. The symmetry allows it only if it fits a whole
 // number of times into each cycle. A flat lap is the same however it's turned, so it allows none.
 pub data Bar { key number: Int, is_allowed: Bool, strength: F64 }

@@ -35,3 +35,13 @@ test "each bar, allowed or not, matches what's really in the lap" {
     expect bar.strength.is_near(measured_strength(wave.colors, bar.number), 0.0002)
   }
 }
+
+fn with_strengths(strengths: [F64]) -> List<Harmonic> { strengths.map(sine => Harmonic { sine }) }
+
+test "an overtone has to be over ten times the key's pitch, and the lower wins a tie" {
+  expect drowning_overtone(with_strengths([0.03, 0.3])) is none
+  expect drowning_overtone(with_strengths([0.03, 0.301, 0.2])) == 2
+  expect drowning_overtone(with_strengths([0.0, 0.1, 0.3, 0.1 + 0.2])) == 3
+  expect drowning_overtone(with_strengths([1e-18, 1e-16])) is none
+  expect drowning_overtone([]) is none
+}

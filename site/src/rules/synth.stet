@@ -1,7 +1,7 @@
 // Makes the sound, a sample at a time. This runs on the browser's audio thread.
 import ./geometry { nearest }
 import ./note { Note, pitch }
-import ./spectrum { Percent, harmonics }
+import ./spectrum { Harmonic, Percent, harmonics }
 import ./tone { Tone, blend }
 import ./wave { Wave, repeats_after }
 
@@ -166,7 +166,7 @@ fn Voice.add_to(edit self, edit block: [F32], fade: Fade, envelope: Envelope, ra
 
   tick = 1.0 / rate  // The time from one sample to the next.
   step = pitch(@note) / rate
-  octaves = (0.5 / step).log2().floor().to_int_clamped()  // Up to half the sample rate.
+  octaves = octaves_above(@note, rate)
   rise: Share = min(tick / envelope.attack, 1.0)
   fall: Share = inaudible.pow(tick / envelope.release)
   for i in 0..block.size {
@@ -177,6 +177,17 @@ fn Voice.add_to(edit self, edit block: [F32], fade: Fade, envelope: Envelope, ra
     @phase -= @phase.floor()
     @age += tick
   }
+}
+
+// How many whole octaves there are from a note up to half the sample rate.
+fn octaves_above(note: Note, rate: SampleRate) -> Int {
+  (0.5 * rate / pitch(note)).log2().floor().to_int_clamped()
+}
+
+// Those of a tone's harmonics that a note has room for.
+pub fn played_by(note: Note, all: [Harmonic], rate: SampleRate) -> [Harmonic] {
+  octaves = octaves_above(note, rate)
+  all[..if octaves < 0 { 0 } else { min(1 << octaves, all.size) }]
 }
 
 fn Fade.height_at(self, phase: F64, octaves: Int, samples_on: Size) -> F64 {

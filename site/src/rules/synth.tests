@@ -261,3 +261,18 @@ test "a note swells and fades in the times that it's given" {
   _ = synth.listen(950)
   expect (loudness_at(synth.listen(100), 440) / full).is_near(0.1, 0.005)
 }
+
+test "the harmonics that a note is said to play are those that are heard" {
+  (note, hertz) = each((57, 220), (69, 440), (93, 1760), (105, 3520))
+  sample_rate = each(6_000, 16_000, 44_100, 48_000)
+  all = harmonics(spike(), 0)
+  var synth = Synth(F64(sample_rate))
+  synth.obey_all([:tone(Tone.of(all)), :press(note)])
+  _ = synth.listen(30)
+  samples = synth.listen(100)[..sample_rate / 10]
+  played = played_by(note, all, F64(sample_rate))
+  expect 2 * played.size * hertz <= sample_rate
+  for number in 1..=sample_rate / 2 / hertz {
+    expect (loudness_at(samples, number * hertz, sample_rate) > 0.0004) == (number <= played.size)
+  }
+}

@@ -1,7 +1,7 @@
 // The way out to the loudspeaker. It's a port, so that a page test can hear what's sent.
 import browser
 import sound
-import ../rules/synth { Command, Synth }
+import ../rules/synth { Command, SampleRate, Synth }
 import ./mixer { Levels, Mixer }
 
 pub port Speaker {
@@ -33,6 +33,9 @@ pub live trouble: Trouble? = if @lasting_trouble is none and @is_refused {
 
 // A browser allows sound only after a click or a key press, so this is made for the first note.
 var audio: AudioContext? = none
+
+// Until the first note, this is only the usual one.
+pub var sample_rate: SampleRate = 48_000.0
 
 // The commands that the audio thread hasn't been given yet.
 var outbox: List<Command> = []
@@ -76,6 +79,7 @@ task deliver {
 
   context = @audio else return
   rate = context.sample_rate
+  @sample_rate = rate
   var (node, synth) = await sound.keep(context, () => Synth(rate), Synth.fill) else {
     @lasting_trouble = :no_audio_thread
     return

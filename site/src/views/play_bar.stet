@@ -1,6 +1,8 @@
 // The controls above the keys.
 import icons { Icon }
 import ../rules/note { Note, note_name, pitch }
+import ../rules/spectrum { Harmonic, drowning_overtone }
+import ../rules/synth { played_by }
 import ../rules/wave { Wave }
 import ../state/player
 import ../state/speaker { Trouble }
@@ -8,6 +10,8 @@ import ../state/tune
 import ../state/voice
 
 pub view PlayBar() {
+  live played: List<Harmonic> = played_by(player.latest_note, voice.harmonics, speaker.sample_rate)
+
   <div class="play-bar">
     <button class="primary small tune" on.click={tune.toggle()}>
       <Icon name={if tune.is_playing { icons.square } else { icons.play }}/>
@@ -25,7 +29,7 @@ pub view PlayBar() {
     if speaker.trouble is some(trouble) {
       <p class="danger" role="alert">{advice(trouble)}</p>
     } else {
-      <p class="pace">{pace(player.latest_note, voice.wave)}</p>
+      <p class="pace">{pace(player.latest_note, voice.wave, @played)}</p>
     }
     <div class="octave">
       <button
@@ -66,12 +70,15 @@ table advice(trouble: Trouble) -> Str {
   :refused         => "This browser has paused the sound, as it does during a call. Play a key to try again."
 }
 
-fn pace(note: Note, wave: Wave) -> Text {
+fn pace(note: Note, wave: Wave, played: [Harmonic]) -> Text {
   if wave.is_silent() {
     return "The keys are silent until the orbit crosses a second color."
   }
 
   laps = wave.laps_per_second(pitch(note)).to_fixed(1)
   cycles = wave.cycles_per_lap().with_noun("cycle", "cycles")
-  "{note_name(note)} is {pitch(note).to_fixed(1)} Hz: {laps} laps a second, with {cycles} in each"
+  mostly = drowning_overtone(played).map(number => ", but mostly {hertz(note, number)}") else ""
+  "{note_name(note)} is {hertz(note, 1)}{mostly}: {laps} laps a second, with {cycles} in each"
 }
+
+fn hertz(note: Note, harmonic: Int) -> Text { "{(pitch(note) * F64(harmonic)).to_fixed(1)} Hz" }
