@@ -25,6 +25,14 @@ pub data Rod is Json {
 
 pub fn Rod.is_centered(self) -> Bool { @distance == 0 }
 
+// Whether they're the same but for where they are.
+pub fn Rod.matches(self, other: Rod) -> Bool {
+  @color == other.color
+    and @casing == other.casing
+    and @radius == other.radius
+    and @stretch == other.stretch
+}
+
 // The angle of each copy.
 pub fn Rod.copies(self, repeats: Repeats) -> List<Int> {
   claim result.size == if @distance == 0 { 1 } else { repeats }

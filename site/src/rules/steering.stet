@@ -10,6 +10,7 @@ pub const stalk_length = 60.0
 const center_snap = 35.0
 const round_snap = 3
 const spoke_snap = 14.0
+const distance_snap = 15
 
 pub fn snapped(point: Point) -> Point {
   if point.length() < center_snap { Point {} } else { point }
@@ -68,14 +69,49 @@ fn squeezed_to(orbit: Orbit, arm: Point) -> Orbit {
   Orbit { ..orbit, squeeze: if squeeze <= round_snap { 0 } else { min(squeeze, tightest_squeeze) } }
 }
 
-// Moves a rod so that one of its copies is at `point`. It snaps to spokes half a wedge apart.
-pub fn rod_moved_to(rod: Rod, point: Point, repeats: Repeats) -> Rod {
+// Moves a rod so that one of its copies is at `point`. It snaps to spokes half a wedge apart, and
+// to the distance of a matching rod among the `others`.
+pub fn rod_moved_to(rod: Rod, point: Point, repeats: Repeats, others: [Rod]) -> Rod {
   spot = snapped(point).spot(repeats)
   spoke = (spot.angle + wedge / 4).floor_div(wedge / 2) * (wedge / 2)
   is_near_spoke = radians(spot.angle - spoke, repeats).abs() * spot.distance < spoke_snap
   angle = if is_near_spoke { spoke } else { spot.angle }
-  Rod { ..rod, distance: min(nearest(spot.distance), rim), angle: angle.floor_mod(wedge) }
+  moved = Rod { ..rod, distance: min(nearest(spot.distance), rim), angle: angle.floor_mod(wedge) }
+  lined_up(moved, others)
 }
+
+// Matching rods that are a hair apart make a lap that only nearly repeats, which sounds too high.
+fn lined_up(rod: Rod, others: [Rod]) -> Rod {
+  spec near = others.filter(other => {
+    rod.distance > 0
+      and other.distance > 0
+      and (other.distance - rod.distance).abs() <= 15
+      and other == Rod { ..rod, distance: other.distance, angle: other.angle }
+  })
+
+  claim result == Rod { ..rod, distance: result.distance }
+  claim if near.is_empty() {
+    result.distance == rod.distance
+  } else {
+    any other in near { other.distance == result.distance }
+  }
+
+  // The nearest wins, and then the smaller.
+  claim every other in near {
+    ((result.distance - rod.distance).abs(), result.distance)
+      <= ((other.distance - rod.distance).abs(), other.distance)
+  }
+
+  if rod.is_centered() { return rod }
+  guides = others.filter(other => {
+    not other.is_centered() and other.matches(rod) and gap(other, rod) <= distance_snap
+  })
+
+  guide = guides.min_by(other => (gap(other, rod), other.distance)) else return rod
+  Rod { ..rod, distance: guide.distance }
+}
+
+fn gap(a: Rod, b: Rod) -> Int { (a.distance - b.distance).abs() }
 
 // Up is away from the middle, and right is clockwise.
 pub fn rod_nudged(rod: Rod, shift: Point) -> Rod {
@@ -110,4 +146,17 @@ test "a drag changes only what its grip is for, whatever else has happened to th
     :tip => Orbit { ..orbit, radius: dragged.radius, tilt: dragged.tilt }
     :side => Orbit { ..orbit, squeeze: dragged.squeeze }
   }
+}
+
+test "a rod takes the nearest matching distance within 1.5%, and then the smaller" {
+  dot = Rod { color: :ruby, radius: 80 }
+  others = [620, 600, 0, 990].map(distance => Rod { ..dot, distance })
+  (aimed, landed) =
+    each((584, 584), (585, 600), (610, 600), (611, 620), (635, 620), (636, 636), (1400, 990))
+  expect rod_moved_to(dot, Point { y: -F64(aimed) }, 6, others).distance == landed
+}
+
+test "a rod in the middle stays there" {
+  dot = Rod { color: :ruby, radius: 80, distance: 10 }
+  expect rod_moved_to(dot, Point { y: -10.0 }, 6, [dot]).is_centered()
 }

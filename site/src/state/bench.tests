@@ -1,6 +1,7 @@
 import test_tabs { BrowserTab, css, open_tab }
-import ../helpers { attributes, copies, drag, lap_summary, paint, pull, rod_count }
+import ../helpers { attributes, copies, drag, lap_summary, paint, pull, rod_count, shown_patch }
 import ../rules/color { Color }
+import ../rules/link
 
 with test_tabs
 
@@ -153,4 +154,66 @@ test "the Width and Petal sliders reshape the selected rod" {
     == "M 0 -45 A 75 75 0 0 1 0 45 A 75 75 0 0 1 0 -45 Z"
   tab.type("Width", "100")
   expect tab.is_visible("90.0%") and lap_summary(tab) == "Silent: it's all ruby"
+}
+
+// Two sets of six matching rods. One is at 60%, and the other is halfway between at `distance`.
+fn open_two_sets(distance: Int) -> BrowserTab {
+  tab = open_tab("/#6.0_0.0.560.0.0_0.25.0.0.0_6.-1.80.100.600.0_6.-1.80.100.{distance}.3600")
+  tab.click("Edit rods")
+  tab
+}
+
+fn distances(tab: BrowserTab) -> List<Int> {
+  patch = link.patch_of(shown_patch(tab)) else panic("the link is damaged")
+  patch.flower.rods().map(rod => Int(rod.distance))
+}
+
+test "a rod that's dragged near a matching rod's distance takes it, and can be dragged off again" {
+  tab = open_two_sets(700)
+  pull(tab, (700.0, 0.0), (610.0, 0.0))
+  expect copies(tab, 2)[0] == "rotate(30) translate(0 -600)"
+  expect tab.texts(css(".pace")) == ["C4 is 261.6 Hz: 21.8 laps a second, with 12 cycles in each"]
+  for x in [620.0, 625.0] {
+    tab.point_at("The slice", x, 0.0)
+    expect copies(tab, 2)[0] == "rotate(30) translate(0 {-x})"
+  }
+
+  tab.pointer_up()
+  expect distances(tab) == [600, 625]
+}
+
+test "a rod that doesn't match stays where it's dragged" {
+  set_time_limit(2m)
+  tab = open_two_sets(700)
+  tab.click("Rod 2, ruby")
+  match each("color", "casing", "size", "stretch") {
+    "color" => tab.click("Color: Jade")
+    "casing" => tab.click("Casing: Jade")
+    "size" => tab.type("Width", "25")
+    else => tab.type("Petal", "110")
+  }
+
+  drag(tab, (700.0, 0.0), (610.0, 0.0))
+  expect distances(tab) == [600, 610]
+}
+
+test "a rod that's placed near a matching rod's distance takes it" {
+  tab = open_two_sets(800)
+  tab.click("Add rods")
+  tab.click("Color: Ruby")
+  drag(tab, (590.0, 0.0), (590.0, 0.0))
+  expect distances(tab) == [600, 800, 600]
+}
+
+test "a link, a press that only picks a rod, and the arrow keys don't snap" {
+  set_time_limit(2m)
+  tab = open_two_sets(602)
+  drag(tab, (602.0, 0.0), (602.0, 0.0))
+  expect distances(tab) == [600, 602]
+  tab.press_in("The slice", "up")
+  expect distances(tab) == [600, 612]
+  tab.click("Add rods")
+  tab.click("Color: Ruby")
+  for key in ["shift+up", "shift+up", "down", "enter"] { tab.press_in("The slice", key) }
+  expect distances(tab) == [600, 612, 590]
 }

@@ -66,11 +66,17 @@ fn pick_up_rod(point: Point) {
 }
 
 fn aim_next_rod(point: Point) {
-  bench.prepare(rod_moved_to(bench.next_rod, point, studio.flower.repeats))
+  bench.prepare(rod_moved_to(bench.next_rod, point, studio.flower.repeats, studio.flower.rods()))
 }
 
 pub fn move(event: PointerEvent) {
+  carry(event)
+
+  // This comes second, or it would snap to where the rod in hand was a moment ago.
   if bench.tool == :add_rods { aim_next_rod(point_of(event)) }
+}
+
+fn carry(event: PointerEvent) {
   motion = @pointers.move(event) else return
   shift = Point { x: motion.dx, y: motion.dy } * units_per_pixel(event)
   match @carried else return {
@@ -86,7 +92,8 @@ fn carry_orbit(take drag: Drag, shift: Point, scale: F64) {
 
 fn carry_rod(id: Int, place: Point) {
   rod = studio.flower.rod(id) else return
-  bench.adjust_rod(id, rod_moved_to(rod, place, studio.flower.repeats))
+  others = studio.flower.layers.filter(layer => layer.id != id).map(layer => layer.rod)
+  bench.adjust_rod(id, rod_moved_to(rod, place, studio.flower.repeats, others))
   @carried = :rod(id, place)
 }
 
