@@ -1,4 +1,4 @@
-import test_tabs { BrowserTab, css, open_tab }
+import test_tabs { BrowserTab, css, open_tab, wait }
 import ../helpers { drawn_orbit, shown_patch }
 
 with test_tabs
@@ -76,4 +76,23 @@ test "nor does a link to the flower that's already there" {
   tab.click("Rod 1, ink")
   tab.click("Remove it")
   expect follow_link(tab, "/#{shown_patch(tab)}").count(css(".shelf button")) == 5
+}
+
+test "Lotus's link is refused wherever it's cut, and leaves Daisy and the shelf as they were" {
+  set_time_limit(10m)
+  tab = open_tab("/")
+  lotus = shown_patch(tab)
+  tab.click("Daisy")
+  tab.type("Melt", "9")
+  daisy = shown_patch(tab)
+  for length in 1..lotus.size {
+    tab.visit("/#{lotus[..length]}")
+    expect tab.is_visible("That link is damaged, so its flower couldn't be opened.")
+    expect shown_patch(tab) == daisy and tab.count(css(".shelf button")) == 5
+    wait(10s)
+    expect not tab.has_text(css(".toasts"), "damaged")
+  }
+
+  tab.visit("/#{lotus}")
+  expect tab.texts(css(".shelf [aria-pressed=true]")) == ["Lotus"]
 }
