@@ -33,3 +33,23 @@ test "a damaged code is refused" {
   expect patch_of(sample.replace(good, bad)) is none
   expect patch_of(sample + "_6.-1.80.200.500.0".repeat(40)) is none
 }
+
+test "a code that has lost any of its end is refused" (rods: List<Rod>, path: Orbit) {
+  code = code_of(Patch { flower: Flower(6, :ink, rods), orbit: path })
+  for length in 0..code.size { expect patch_of(code[..length]) is none }
+}
+
+test "a code that has lost, gained or changed a character opens as it was shared, or not at all" (
+  rods: [Rod; 2],
+  path: Orbit,
+  place: u8,
+) {
+  shared = Patch { flower: Flower(6, :ink, rods), orbit: path }
+  code = code_of(shared)
+  at = Int(place) % code.size
+  for typed in ["", "0", "1", "7", "-", ".", "_"] {
+    for rest in [at, at + 1] {
+      expect (patch_of(code[..at] + typed + code[rest..]) else shared) == shared
+    }
+  }
+}
