@@ -33,7 +33,11 @@ view KeepButton() {
 }
 
 view Piece(name: Str, patch: Patch) {
-  <button class="plain piece" aria-pressed={patch == studio.patch} on.click={keepsakes.try_patch(patch)}>
+  <button
+    class="plain piece"
+    aria-pressed={patch == studio.patch}
+    on.click={keepsakes.try_patch(patch)}
+  >
     <span class="disc"><Glass flower={patch.flower} aria-hidden="true"/></span>
     {name}
   </button>
