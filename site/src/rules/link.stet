@@ -1,5 +1,7 @@
 // A patch as text that's short enough for a link. It's rows of numbers: one for the flower, one for
-// the orbit, one for the shaping, and then one for each rod.
+// the orbit, one for the shaping, and then one for each rod. A seal in front has their size and
+// their checksum. Older links have just the rows.
+import crc { crc32 }
 import ./color { Color }
 import ./flower { Flower, most_rods }
 import ./geometry { Distance, Point, Repeats }
@@ -10,7 +12,51 @@ import ./spectrum { Percent }
 
 const no_casing = -1
 
-pub fn code_of(shared: Patch) -> Text {
+pub fn code_of(shared: Patch) -> Text { sealed(rows_of(shared)) }
+
+// Returns none if the code is damaged.
+pub fn patch_of(code: Str) -> Patch? {
+  if not code.starts_with("v") { return patch_in(code) }
+  (seal, rest) = code.cut('_')
+  rows = try rest
+  if seal == seal_of(rows) { patch_in(rows) } else { none }
+}
+
+fn sealed(rows: Str) -> Text { "{seal_of(rows)}_{rows}" }
+
+// It begins with a letter, so that no beginning of a code can pass for an older link.
+fn seal_of(rows: Str) -> Text { "v{rows.size}.{crc32(0, rows)}" }
+
+// Whatever its rows, a link that has lost any of its end is refused.
+pub proof fn cut_is_refused(rows: Str, cut: Str) {
+  claim if sealed(rows) returns code and 1 <= cut.size < code.size and code.starts_with(cut) {
+    patch_of(cut) is none
+  }
+
+  if sealed(rows) returns code and 1 <= cut.size < code.size and code.starts_with(cut) {
+    seal = seal_of(rows)
+    prove not seal.has('_')
+    prove cut.starts_with("v")
+    if cut.size <= seal.size {
+      prove not cut.has('_')
+    } else {
+      left = rows.bytes[..cut.size - seal.size - 1]
+      prove cut.bytes == seal.bytes + ['_'] + left
+      cut_join(seal, '_', left)
+      if cut.cut('_').1 is some(rest) { seal_shows_size(rows, rest) }
+    }
+  }
+}
+
+proof fn seal_shows_size(a: Str, b: Str) {
+  claim if seal_of(a) == seal_of(b) { a.size == b.size }
+
+  cut_join("v" + signed_decimal(a.size), '.', signed_decimal(crc32(0, a)))
+  cut_join("v" + signed_decimal(b.size), '.', signed_decimal(crc32(0, b)))
+  distinct_ints_print_differently(a.size, b.size)
+}
+
+fn rows_of(shared: Patch) -> Text {
   (glass, path, shaping) = (shared.flower, shared.orbit, shared.shaping)
   var rows: List<List<Int>> = [
     [glass.repeats, Int(glass.ground)],
@@ -26,10 +72,9 @@ fn row_of(rod: Rod) -> List<Int> {
   [Int(rod.color), casing, rod.radius, rod.stretch, rod.distance, rod.angle]
 }
 
-// Returns none if the code is damaged.
-pub fn patch_of(code: Str) -> Patch? {
+fn patch_in(text: Str) -> Patch? {
   var rows = List<List<Int>>()
-  for row in code.split('_') {
+  for row in text.split('_') {
     var numbers = List<Int>()
     for number in row.split('.') { numbers.push(try number.to_int()) }
     rows.push(numbers)

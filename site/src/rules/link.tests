@@ -12,7 +12,7 @@ test "a patch comes back from its code" (
 const sample = "5.3_-10.20.300.40.50_1.2.3.4.5_6.-1.80.200.500.3600"
 
 test "a link that's already been sent keeps its meaning" {
-  expect patch_of(sample) == Patch {
+  expect patch_of(each(sample, "v51.1229504053_{sample}")) == Patch {
     flower: Flower(5, :ink, [
       Rod { color: :ruby, radius: 80, stretch: 200, distance: 500, angle: 3600 },
     ]),

@@ -52,7 +52,7 @@ test "whichever part of a patch was mine, it's on the shelf once a link has take
   mine = shown_patch(tab)
   linked = follow_link(tab, friends_link)
   expect linked.is_visible("The flower that was here is now on the shelf.")
-  expect "/#{shown_patch(linked)}" == friends_link
+  expect "/#{shown_patch(linked)}" == friends_link.replace("#", "#v51.1229504053_")
   linked.reload()
   expect linked.texts(css(".shelf button"))[5..] == ["No. 1"]
   linked.click("No. 1")
