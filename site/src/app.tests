@@ -1,5 +1,5 @@
 import test_tabs { css, open_tab }
-import ./helpers { attributes, copies, paint, rod_count }
+import ./helpers { FakeSpeaker, attributes, copies, paint, rod_count, sounding }
 
 with test_tabs
 
@@ -43,4 +43,16 @@ test "every control shows without scrolling on a laptop" {
 test "nothing breaks under random use" {
   set_time_limit(120s)
   open_tab("/").run_random_steps(60)
+}
+
+test "Volume that was left at 0 can be raised once the phone is upright"
+    with Speaker = FakeSpeaker {} {
+  tab = open_tab("/")
+  tab.resize(844, 390)
+  tab.type("Volume", "0")
+  tab.resize(390, 844)
+  expect tab.is_visible("Volume")
+  tab.click("Volume")
+  tab.key_down("h")
+  expect sounding() == ["A4"] and (Speaker.mix.calls.last()?.args.levels.volume else 0.0) > 0.2
 }
