@@ -56,3 +56,22 @@ test "Volume that was left at 0 can be raised once the phone is upright"
   tab.key_down("h")
   expect sounding() == ["A4"] and (Speaker.mix.calls.last()?.args.levels.volume else 0.0) > 0.2
 }
+
+test "at any width, every control above the keys is on the screen, with room of its own" {
+  set_time_limit(5m)
+  tab = open_tab("/")
+  tab.press("v")
+  for width in [320, 340, 360, 375, 390, 430, 480, 540, 600, 699, 700, 844, 1023, 1024, 1920] {
+    tab.resize(width, 740)
+    expect not tab.overflows_horizontally(css("html"))
+    controls = ["Stop the tune", css(".hold"), "Octave down", "Octave up", "Volume", css(".pace")]
+    for control in controls { expect tab.is_visible(control) }
+    boxes = controls.map(control => tab.bounding_box(control))
+    for i, box in boxes {
+      expect box.x >= 0.0 and box.x + box.width <= F64(width) and box.y + box.height <= 740.0
+      expect not boxes[..i].any(other => other.overlaps(box))
+    }
+
+    expect tab.bounding_box("Volume").width >= 75.0
+  }
+}
