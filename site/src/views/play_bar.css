@@ -12,7 +12,10 @@ p { flex: 1; margin: 0; text-align: center }
   p { flex-basis: 100%; order: 1; font-size: 0.72rem }
 }
 
-/* A phone has volume buttons of its own. */
+/* Volume takes what's left of a row, which may be a row of its own. */
 @media (width < 700px) {
-  .volume { display: none }
+  .octave { margin-left: 0 }
+  .hold { margin-right: auto }
+  .volume { flex: 1 0 auto }
+  .volume input { flex: 1 0 auto }
 }
