@@ -57,6 +57,15 @@ function call(method, params, sessionId) {
 function eavesdrop() {
   const connect = AudioNode.prototype.connect
   let stereo, ears = []
+
+  // Each look covers over half a second, so `peak` misses no sample.
+  window.peak = 0
+  const meter = analyser => setInterval(() => {
+    const samples = new Float32Array(analyser.fftSize)
+    analyser.getFloatTimeDomainData(samples)
+    for (const sample of samples) window.peak = Math.max(window.peak, Math.abs(sample))
+  }, 100)
+
   AudioNode.prototype.connect = function (target, ...rest) {
     if (target === this.context.destination) {
       if (!stereo) {
@@ -65,6 +74,7 @@ function eavesdrop() {
         const sides = stereo.connect(new ChannelSplitterNode(audio))
         ears = [0, 1].map(() => sides.connect(new AnalyserNode(audio, { fftSize: 8192 }), 0))
         sides.connect(new GainNode(audio, { gain: -1 }), 1).connect(ears[1])
+        for (const side of [0, 1]) meter(sides.connect(new AnalyserNode(audio, { fftSize: 32768 }), side))
       }
       connect.call(this, stereo)
     }
@@ -229,6 +239,20 @@ async function mostlyAtALowSampleRate() {
   await says("it doesn't name A6's, which isn't played", "A6 is 1760.0 Hz:")
 }
 
+// Returns the highest sample so far, once the keys have been down for that long.
+async function peakOfHolding(letters, seconds) {
+  for (const letter of letters) await key("keyDown", letter)
+  const { time: start } = await hear("the keys sound", sound => !isSilent(sound))
+  await eventually("they're held", "audio.currentTime", time => time > start + seconds)
+  return evaluate("peak")
+}
+
+async function bigChord() {
+  for (const label of ["Room", "Volume"]) await slide(label, 100)
+  const peak = await peakOfHolding("asdfghjk", 5)
+  assert(0.8 < peak && peak <= 1, `eight notes peaked at ${peak}`)
+}
+
 const warning = `document.querySelector(".play-bar [role=alert]")?.innerText ?? ""`
 
 const warns = (what, message) => eventually(what, warning, text => text === message)
@@ -274,6 +298,7 @@ const checks = [
   lowNoteAndOvertones,
   roomAndVolume,
   mostlyAtALowSampleRate,
+  bigChord,
   withoutWebAudio,
   withoutAudioThread,
   interruptedByACall,
