@@ -253,6 +253,25 @@ async function bigChord() {
   assert(0.8 < peak && peak <= 1, `eight notes peaked at ${peak}`)
 }
 
+// This is nearly a square wave from cobalt to ruby, which is the loudest that glass can be.
+async function everyKeyOnTheLoudestGlass() {
+  await open("6.0_0.0.600.0.0_0.0.0.100.100_6.-1.157.100.600.0")
+  await slide("Volume", 100)
+  for (const letter of "czz") await key("keyDown", letter)
+  for (let octave = 2; octave <= 6; octave += 2) {
+    const peak = await peakOfHolding("awsedftgyhujkolp", 1.5)
+    assert(0.8 < peak && peak <= 1, `with the keys held up to octave ${octave}, the peak was ${peak}`)
+    for (const letter of "xx") await key("keyDown", letter)
+  }
+
+  await key("keyDown", "c")
+  await slide("Room", 0)
+  await keyA4("keyDown")
+  const inSquare = number => 0.2 * 4 / (Math.PI * number)
+  await hear("afterward, one note has its whole loudness and its overtones", sound =>
+    [1, 3, 5].every(number => isAbout(loudnessAt(sound, number * 1760), inSquare(number))))
+}
+
 const warning = `document.querySelector(".play-bar [role=alert]")?.innerText ?? ""`
 
 const warns = (what, message) => eventually(what, warning, text => text === message)
@@ -299,6 +318,7 @@ const checks = [
   roomAndVolume,
   mostlyAtALowSampleRate,
   bigChord,
+  everyKeyOnTheLoudestGlass,
   withoutWebAudio,
   withoutAudioThread,
   interruptedByACall,
