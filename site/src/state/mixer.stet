@@ -12,7 +12,12 @@ pub data Levels { room: F64 = 0.0, volume: F64 = 0.0 }
 
 pub type Mixer { room: GainNode, volume: GainNode }
 
-pub fn Mixer.new(context: AudioContext, source: AudioNode, levels: Levels) -> Mixer {
+pub fn Mixer.new(
+  context: AudioContext,
+  source: AudioNode,
+  target: AudioNode,
+  levels: Levels,
+) -> Mixer {
   echo = ConvolverNode(context, buffer: room_response(context.sample_rate))
   room = GainNode(context, gain: levels.room)
   volume = GainNode(context, gain: levels.volume)
@@ -20,7 +25,7 @@ pub fn Mixer.new(context: AudioContext, source: AudioNode, levels: Levels) -> Mi
   source.connect(echo)
   echo.connect(room)
   room.connect(volume)
-  volume.connect(context.destination)
+  volume.connect(target)
   Mixer { room, volume }
 }
 

@@ -1,6 +1,7 @@
 // The way out to the loudspeaker. It's a port, so that a page test can hear what's sent.
 import browser
 import sound
+import ../rules/limiter { Limiter, ears }
 import ../rules/synth { Command, SampleRate, Synth }
 import ./mixer { Levels, Mixer }
 
@@ -85,7 +86,18 @@ task deliver {
     return
   }
 
-  @mixing = Mixer(context, node, @wanted_levels)
+  (outlet, _limiter) = await sound.keep(
+    context,
+    () => Limiter(rate),
+    Limiter.fill,
+    channels: ears,
+  ) else {
+    @lasting_trouble = :no_audio_thread
+    return
+  }
+
+  outlet.connect(context.destination)
+  @mixing = Mixer(context, node, outlet, @wanted_levels)
   loop {
     await until not @outbox.is_empty()
     commands = replace(edit @outbox, [])
