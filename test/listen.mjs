@@ -98,8 +98,10 @@ async function evaluate(expression) {
   return (await page("Runtime.evaluate", { expression, returnByValue: true }))?.result.value
 }
 
-const key = (type, letter) =>
-  page("Input.dispatchKeyEvent", { type, key: letter, code: `Key${letter.toUpperCase()}` })
+// `code` is a key's place, and `key` is what it's marked.
+const strike = (type, code, key, modifiers = 0) => page("Input.dispatchKeyEvent", { type, code, key, modifiers })
+
+const key = (type, letter) => strike(type, `Key${letter.toUpperCase()}`, letter)
 
 const keyA4 = type => key(type, "h")
 
@@ -311,6 +313,38 @@ async function interruptedByACall() {
   await warns("the message goes", "")
 }
 
+// Page tests have only an English keyboard.
+const [ctrl, shift] = [2, 8]
+
+async function tap(...which) {
+  for (const type of ["keyDown", "keyUp"]) await strike(type, ...which)
+}
+
+const controls = `[
+  document.querySelector(".octave").innerText.trim(),
+  document.querySelector(".hold input").checked ? "Hold" : "no Hold",
+  document.querySelector(".tune").innerText.trim(),
+  "Melt " + document.querySelector("[aria-label=Melt]").value,
+].join(", ")`
+
+const shows = (what, { octave = 4, hold = "no Hold", tune = "Play a tune", melt = 25 }) =>
+  eventually(what, controls, text => text === `Octave ${octave}, ${hold}, ${tune}, Melt ${melt}`)
+
+async function germanAndFrenchKeyboards() {
+  await slide("Melt", 9)
+  await tap("KeyY", "z")
+  await says("the German Z plays G♯4", "G♯4 is")
+  await tap("KeyZ", "y")
+  await shows("the German Y goes down an octave", { octave: 3, melt: 9 })
+  await tap("KeyY", "z", ctrl)
+  await shows("Ctrl and the German Z undo", { octave: 3 })
+  await tap("KeyY", "Z", ctrl | shift)
+  await shows("with Shift, they redo", { octave: 3, melt: 9 })
+  await tap("KeyZ", "y", ctrl)
+  await tap("KeyZ", "w")
+  await shows("the French W goes down an octave", { octave: 2, melt: 9 })
+}
+
 const checks = [
   pitchAndSilence,
   mouseLostOnTheKeys,
@@ -322,6 +356,7 @@ const checks = [
   withoutWebAudio,
   withoutAudioThread,
   interruptedByACall,
+  germanAndFrenchKeyboards,
 ]
 
 try {
