@@ -345,6 +345,16 @@ async function germanAndFrenchKeyboards() {
   await shows("the French W goes down an octave", { octave: 2, melt: 9 })
 }
 
+// Whatever they're marked, the four keys do the same, and no other key does it for its letter.
+async function anyOtherKeyboard() {
+  for (const mark of ["q", "z", "x", "c", "v", "Z", ";", "я", "Dead"]) {
+    for (const code of ["KeyZ", "KeyC", "KeyV"]) await tap(code, mark)
+    await shows(`keys marked ${mark} go by place`, { octave: 3, hold: "Hold", tune: "Stop the tune" })
+    for (const code of ["KeyX", "KeyC", "KeyV", "KeyB", "Slash", "Period", "KeyI"]) await tap(code, mark)
+    await shows("and back again", {})
+  }
+}
+
 const checks = [
   pitchAndSilence,
   mouseLostOnTheKeys,
@@ -357,6 +367,7 @@ const checks = [
   withoutAudioThread,
   interruptedByACall,
   germanAndFrenchKeyboards,
+  anyOtherKeyboard,
 ]
 
 try {
