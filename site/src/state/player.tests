@@ -288,3 +288,10 @@ test "a silent lap is said to be nothing else" {
   tab.type("Size", "100")
   expect tab.texts(css(".pace")) == ["The keys are silent until the orbit crosses a second color."]
 }
+
+test "the help lists every shortcut, and says which go by place" {
+  tab = open_tab("/")
+  tab.click("Help")
+  expect tab.has_text(css(".help"), "where an English keyboard has Z, X, C and V")
+  expect tab.count(css(".help dt")) == 7
+}

@@ -26,6 +26,9 @@ pub view Help(on.close) {
     <p>
       "The row from A to ; is the white keys, and the row above is the black ones. With the focus on the keys, the arrows pick any one and Enter plays it. With the focus on the slice, the arrows move the orbit or a rod, Enter adds a rod and Delete removes one."
     </p>
+    <p>
+      "The piano goes by place, and shows the letters of an English keyboard. Octave down, Octave up, Hold and the tune go by place too: they're the keys where an English keyboard has Z, X, C and V. Undo and Redo go by letter."
+    </p>
     <shortcuts.Sheet commands={commands.all}/>
     <footer><button class="primary" on.click={on.close()}>"Back to the glass"</button></footer>
   </Dialog>
