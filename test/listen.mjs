@@ -274,6 +274,17 @@ async function everyKeyOnTheLoudestGlass() {
     [1, 3, 5].every(number => isAbout(loudnessAt(sound, number * 1760), inSquare(number))))
 }
 
+async function orbitOnAnOutline() {
+  await open("2.0_0.-500.200.0.0_0.25.0.0.0_6.-1.200.100.500.0")
+  await says("an orbit on an off-center rod's outline is said to be silent", "The keys are silent")
+  await keyA4("keyDown")
+  await hear("A4 is held for a second", sound => sound.time > 1)
+  assert.equal(await evaluate("peak"), 0)
+  await slide("Squeeze", 20)
+  await slide("Size", 220)
+  await hear("it sounds once the orbit crosses the outline", sound => !isSilent(sound))
+}
+
 const warning = `document.querySelector(".play-bar [role=alert]")?.innerText ?? ""`
 
 const warns = (what, message) => eventually(what, warning, text => text === message)
@@ -363,6 +374,7 @@ const checks = [
   mostlyAtALowSampleRate,
   bigChord,
   everyKeyOnTheLoudestGlass,
+  orbitOnAnOutline,
   withoutWebAudio,
   withoutAudioThread,
   interruptedByACall,

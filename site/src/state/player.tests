@@ -1,6 +1,6 @@
 import math { tau }
 import test_tabs { BrowserTab, css, open_tab, role, wait }
-import ../helpers { FakeSpeaker, heard_tone, sounding }
+import ../helpers { FakeSpeaker, heard_tone, lap_summary, sounding }
 import ../rules/gallery
 import ../rules/orbit { Orbit }
 import ../rules/spectrum { harmonics }
@@ -294,4 +294,10 @@ test "the help lists every shortcut, and says which go by place" {
   tab.click("Help")
   expect tab.has_text(css(".help"), "where an English keyboard has Z, X, C and V")
   expect tab.count(css(".help dt")) == 7
+}
+
+test "an orbit that's exactly on an off-center rod's outline is silent" {
+  tab = open_tab("/#2.0_0.-500.200.0.0_0.25.0.0.0_6.-1.200.100.500.0")
+  tab.key_down("h")
+  expect lap_summary(tab) == "Silent: it's all cobalt" and heard_tone().is_silent()
 }
