@@ -24,7 +24,7 @@ test "the readings are evenly spaced along the orbit that's drawn" (
   for orbit in [drawn, Orbit { ..drawn, x: 0, y: 0 }, Orbit { ..drawn, x: 0, y: 0, squeeze: 0 }] {
     for reading in 0..readings by 97 {
       expected = orbit.point_at(F64(reading) / F64(readings))
-      expect (orbit.spot_at(reading, repeats).point(repeats) - expected).length() < 0.25
+      expect (orbit.spot_at(reading, repeats).point(repeats) - expected).length() < 1e-10
     }
   }
 }

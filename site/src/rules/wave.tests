@@ -1,4 +1,5 @@
 import ./geometry { Repeats, wedge }
+import ./orbit { Tilt }
 import ./rod { Rod }
 
 const dot = Rod { color: :ruby, radius: 90, distance: 500 }
@@ -62,4 +63,32 @@ test "a centered orbit keeps all the symmetry that it shares with the flower" (
   expect circle.is_silent() or circle.cycles_per_lap() % repeats == 0
   ellipse = Wave.traced(flower, Orbit { ..orbit, x: 0, y: 0 })
   expect ellipse.is_silent() or ellipse.cycles_per_lap() % repeats.gcd(2) == 0
+}
+
+type Width = Int where 33 <= it <= 200
+type Quarter = Int where 0 <= it <= 3
+
+// An orbit's center is whole numbers, so only a rod on an axis can have exactly the same one.
+test "an orbit on a rod's outline or its core's, or only just to one side, is all one color" (
+  radius: Width,
+  repeats: Repeats,
+  quarter: Quarter,
+  tilt: Tilt,
+) {
+  set_time_limit(2m)
+  (distance, angle) = (790, quarter * repeats * wedge / 4 % wedge)
+  (x, y) = [(0, -distance), (distance, 0), (0, distance), (-distance, 0)][quarter]
+  rod = Rod { color: :ruby, casing: :pearl, radius, distance, angle }
+  flower = Flower(repeats, :ink, [rod, Rod { ..rod, distance: 0 }])
+  core = radius * 62
+  for (size, color) in [
+    (radius, Color.ink),
+    (radius - 1, Color.pearl),
+    (core.ceil_div(100), Color.pearl),
+    (core.ceil_div(100) - 1, Color.ruby),
+  ] {
+    for orbit in [Orbit { x, y, radius: size, tilt }, Orbit { radius: size, tilt }] {
+      expect Wave.traced(flower, orbit).bands().map(band => band.color) == [color]
+    }
+  }
 }
