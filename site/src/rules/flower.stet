@@ -139,6 +139,7 @@ pub fn Flower.layer_at(self, spot: Spot) -> Layer? {
 
 // Every wedge is the same: turning a spot by one never changes its color.
 pub proof fn wedges_match(flower: Flower, spot: Spot, turned: Spot) {
-  require identical(turned.distance, spot.distance), turned.angle == spot.angle + wedge
+  require identical(turned.distance, spot.distance), identical(turned.fraction, spot.fraction)
+  require turned.angle == spot.angle + wedge
   claim flower.color_at(turned) == flower.color_at(spot)
 }

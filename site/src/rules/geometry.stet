@@ -1,4 +1,4 @@
-// Places on a slice. Angles round the flower are whole numbers of steps, so that its symmetry is
+// Places on a slice. Angles round the flower are counted in whole steps, so that its symmetry is
 // exact, and doesn't depend on how a sine was rounded.
 import math { tau }
 
@@ -25,20 +25,22 @@ pub fn Point.toward(bearing: F64, distance: F64) -> Point {
 pub fn Point.length(self) -> F64 { (@x * @x + @y * @y).sqrt() }
 pub fn Point.bearing(self) -> F64 { @x.atan2(-@y) }
 
-// A place as the flower sees it. The angle is in steps, clockwise from the top.
-pub data Spot { distance: F64, angle: Int }
+// A place as the flower sees it. The angle is in steps, clockwise from the top. The fraction
+// is how far past that step it is, up to half a step either way.
+pub data Spot { distance: F64, angle: Int, fraction: F64 = 0.0 }
 
-pub fn radians(steps: Int, repeats: Repeats) -> F64 { tau * F64(steps) / F64(wedge * repeats) }
+pub fn radians(steps: F64, repeats: Repeats) -> F64 { tau * steps / F64(wedge * repeats) }
 
 pub fn nearest(x: F64) -> Int { x.round().to_int_clamped() }
 
 pub fn Point.spot(self, repeats: Repeats) -> Spot {
-  Spot { distance: @length(), angle: nearest(@bearing() / tau * F64(wedge * repeats)) }
+  steps = @bearing() / tau * F64(wedge * repeats)
+  Spot { distance: @length(), angle: nearest(steps), fraction: steps - steps.round() }
 }
 
 pub fn Spot.point(self, repeats: Repeats) -> Point {
-  Point.toward(radians(@angle, repeats), @distance)
+  Point.toward(radians(F64(@angle) + @fraction, repeats), @distance)
 }
 
 // The matching spot in the first wedge.
-pub fn Spot.folded(self) -> Spot { Spot { distance: @distance, angle: @angle.floor_mod(wedge) } }
+pub fn Spot.folded(self) -> Spot { Spot { ..self, angle: @angle.floor_mod(wedge) } }

@@ -14,6 +14,10 @@ pub type Angle = Int where 0 <= it < wedge
 // The share of a cased rod's width that is its core.
 pub const core_share = 0.62
 
+// A spot that's this near an outline is on it. It's far more than the floats' rounding can add up
+// to, and far less than can be seen or heard.
+const hairline = 1e-9
+
 pub data Rod is Json {
   color: Color,
   casing: Color? = none,  // A second color, wrapped round the first.
@@ -73,37 +77,45 @@ pub fn Rod.color_at(self, spot: Spot, repeats: Repeats) -> Color? {
   claim result is none or result == @color or result == @casing
 
   // The middle of every copy has the rod's own color, and nothing shows beyond its tips.
-  claim if spot.distance == F64(@distance) and (spot.angle - @angle) % wedge == 0 {
-    result == @color
-  }
+  spec is_on_spoke = (spot.angle - @angle) % wedge == 0 and spot.fraction == 0.0
+  claim if spot.distance == F64(@distance) and is_on_spoke { result == @color }
 
   claim if (spot.distance - F64(@distance)).abs() > F64(@half_length()) { result is none }
 
-  apart = (spot.angle.floor_mod(wedge) - @angle).abs()
-  @color_beside(spot.distance, min(apart, wedge - apart), repeats)
+  apart = (F64(spot.angle.floor_mod(wedge) - @angle) + spot.fraction).abs()
+  steps = min(apart, F64(wedge) - apart)
+  prove if is_on_spoke { spot.angle.floor_mod(wedge) == @angle }
+  prove if is_on_spoke { steps == 0.0 }
+  @color_beside(spot.distance, steps, repeats)
 }
 
 // The same, for a spot that is `steps` to one side of the nearest copy.
-fn Rod.color_beside(self, distance: F64, steps: Int, repeats: Repeats) -> Color? {
+fn Rod.color_beside(self, distance: F64, steps: F64, repeats: Repeats) -> Color? {
+  claim if distance == F64(@distance) and steps == 0.0 { result == @color }
+
   if (distance - F64(@distance)).abs() > F64(@half_length()) { return none }
 
   // Ignoring the angle keeps rounding from fraying the edge of a centered rod. A spot on the
   // rod's own spoke needs no sine either, which a proof couldn't follow.
-  place = if @is_centered() or steps == 0 {
+  place = if @is_centered() or steps == 0.0 {
     Point { y: -distance }
   } else {
     Point.toward(radians(steps, repeats), distance)
   }
 
   offset = place - Point { y: -F64(@distance) }
+  in_core = offset / core_share
+  prove if distance == F64(@distance) and steps == 0.0 { offset.x == 0.0 and offset.y == 0.0 }
+  prove if distance == F64(@distance) and steps == 0.0 { in_core.x == 0.0 and in_core.y == 0.0 }
   if not @covers(offset) { return none }
-  if @covers(offset / core_share) { @color } else { @casing else @color }
+  if @covers(in_core) { @color } else { @casing else @color }
 }
 
-// Whether an upright copy covers a point that's this far from its middle.
+// Whether an upright copy covers a point that's this far from its middle. Its outline is outside
+// it.
 fn Rod.covers(self, offset: Point) -> Bool {
   claim if offset.x == 0.0 and offset.y == 0.0 { result }
 
   arc = @arc_radius()
-  Point { x: offset.x.abs() + arc - F64(@radius), y: offset.y }.length() < arc
+  Point { x: offset.x.abs() + arc - F64(@radius), y: offset.y }.length() < arc - hairline
 }

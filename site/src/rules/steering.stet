@@ -74,7 +74,7 @@ fn squeezed_to(orbit: Orbit, arm: Point) -> Orbit {
 pub fn rod_moved_to(rod: Rod, point: Point, repeats: Repeats, others: [Rod]) -> Rod {
   spot = snapped(point).spot(repeats)
   spoke = (spot.angle + wedge / 4).floor_div(wedge / 2) * (wedge / 2)
-  is_near_spoke = radians(spot.angle - spoke, repeats).abs() * spot.distance < spoke_snap
+  is_near_spoke = radians(F64(spot.angle - spoke), repeats).abs() * spot.distance < spoke_snap
   angle = if is_near_spoke { spoke } else { spot.angle }
   moved = Rod { ..rod, distance: min(nearest(spot.distance), rim), angle: angle.floor_mod(wedge) }
   lined_up(moved, others)

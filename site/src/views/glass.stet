@@ -33,7 +33,7 @@ pub view Shapes(rod: Rod, repeats: Repeats, scale: F64 = 1.0) {
   for i, angle in rod.copies(repeats) key i {
     <path
       d={@path}
-      transform="rotate({radians(angle, repeats).to_degrees().round_to(4)}) translate(0 {-rod.distance})"
+      transform="rotate({radians(F64(angle), repeats).to_degrees().round_to(4)}) translate(0 {-rod.distance})"
     />
   }
 }
