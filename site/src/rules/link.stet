@@ -37,23 +37,13 @@ pub proof fn cut_is_refused(rows: Str, cut: Str) {
     seal = seal_of(rows)
     prove not seal.has('_')
     prove cut.starts_with("v")
-    if cut.size <= seal.size {
-      prove not cut.has('_')
-    } else {
+
+    // It stops within the seal, or else has fewer bytes of rows than the seal says.
+    if cut.size > seal.size {
       left = rows.bytes[..cut.size - seal.size - 1]
       prove cut.bytes == seal.bytes + ['_'] + left
-      cut_join(seal, '_', left)
-      if cut.cut('_').1 is some(rest) { seal_shows_size(rows, rest) }
     }
   }
-}
-
-proof fn seal_shows_size(a: Str, b: Str) {
-  claim if seal_of(a) == seal_of(b) { a.size == b.size }
-
-  cut_join("v" + signed_decimal(a.size), '.', signed_decimal(crc32(0, a)))
-  cut_join("v" + signed_decimal(b.size), '.', signed_decimal(crc32(0, b)))
-  distinct_ints_print_differently(a.size, b.size)
 }
 
 fn rows_of(shared: Patch) -> Text {

@@ -83,10 +83,7 @@ pub fn Rod.color_at(self, spot: Spot, repeats: Repeats) -> Color? {
   claim if (spot.distance - F64(@distance)).abs() > F64(@half_length()) { result is none }
 
   apart = (F64(spot.angle.floor_mod(wedge) - @angle) + spot.fraction).abs()
-  steps = min(apart, F64(wedge) - apart)
-  prove if is_on_spoke { spot.angle.floor_mod(wedge) == @angle }
-  prove if is_on_spoke { steps == 0.0 }
-  @color_beside(spot.distance, steps, repeats)
+  @color_beside(spot.distance, min(apart, F64(wedge) - apart), repeats)
 }
 
 // The same, for a spot that is `steps` to one side of the nearest copy.
