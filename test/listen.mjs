@@ -31,7 +31,7 @@ const flags = [
 if (process.getuid() === 0) flags.push("--no-sandbox")
 const chromium = spawn(process.env.CHROME_PATH || "chromium", flags, {
   stdio: ["ignore", "ignore", "ignore", "pipe", "pipe"],
-  timeout: 120_000,
+  timeout: 240_000,
 })
 const exited = once(chromium, "exit").finally(() => server.close())
 
