@@ -27,8 +27,16 @@ fn sealed(rows: Str) -> Text { "{seal_of(rows)}_{rows}" }
 // It begins with a letter, so that no beginning of a code can pass for an older link.
 fn seal_of(rows: Str) -> Text { "v{rows.size}.{crc32(0, rows)}" }
 
-// Whatever its rows, a link that has lost any of its end is refused.
-pub proof fn cut_is_refused(rows: Str, cut: Str) {
+// A newly copied link that has lost any of its end is refused.
+pub proof fn cut_is_refused(shared: Patch, cut: Str) {
+  claim if code_of(shared) returns code and 1 <= cut.size < code.size and code.starts_with(cut) {
+    patch_of(cut) is none
+  }
+
+  if rows_of(shared) returns rows { seal_shows_cut(rows, cut) }
+}
+
+proof fn seal_shows_cut(rows: Str, cut: Str) {
   claim if sealed(rows) returns code and 1 <= cut.size < code.size and code.starts_with(cut) {
     patch_of(cut) is none
   }
