@@ -1,6 +1,6 @@
 // A patch as text that's short enough for a link. It's rows of numbers: one for the flower, one for
-// the orbit, one for the shaping, and then one for each rod. A seal in front has their size and
-// their checksum. Older links have just the rows.
+// the orbit, one for the shaping, and then one for each rod. If Travel has been touched, a "t" and
+// its row come last. A seal in front has their size and their checksum. Older links have no seal.
 import crc { crc32 }
 import ./color { Color }
 import ./flower { Flower, most_rods }
@@ -9,6 +9,7 @@ import ./orbit { Coordinate, Orbit, Squeeze, Tilt }
 import ./patch { Patch, Shaping }
 import ./rod { Angle, Rod, Stretch }
 import ./spectrum { Percent }
+import ./travel { Time, Travel }
 
 const no_casing = -1
 
@@ -19,7 +20,7 @@ pub fn patch_of(code: Str) -> Patch? {
   if not code.starts_with("v") { return patch_in(code) }
   (seal, rest) = code.cut('_')
   rows = try rest
-  if seal == seal_of(rows) { patch_in(rows) } else { none }
+  if seal == seal_of(rows) { patch_with_travel_in(rows) } else { none }
 }
 
 fn sealed(rows: Str) -> Text { "{seal_of(rows)}_{rows}" }
@@ -62,7 +63,16 @@ fn rows_of(shared: Patch) -> Text {
     [shaping.breath, shaping.melt, shaping.attack, shaping.release, shaping.room],
   ]
   for layer in glass.layers { rows.push(row_of(layer.rod)) }
-  rows.map(row => row.map(number => "{number}").join(".")).join("_")
+  text = rows.map(row => text_of(row)).join("_")
+  if shared.travel == Travel {} { text } else { "{text}t{text_of(travel_row(shared.travel))}" }
+}
+
+fn text_of(row: [Int]) -> Text { row.map(number => "{number}").join(".") }
+
+fn travel_row(trip: Travel) -> List<Int> {
+  var row: List<Int> = [Int(trip.is_on), trip.time, Int(trip.returns)]
+  if trip.end is some(end) { row.extend([end.x, end.y, end.radius, end.squeeze]) }
+  row
 }
 
 fn row_of(rod: Rod) -> List<Int> {
@@ -70,14 +80,21 @@ fn row_of(rod: Rod) -> List<Int> {
   [Int(rod.color), casing, rod.radius, rod.stretch, rod.distance, rod.angle]
 }
 
+fn patch_with_travel_in(text: Str) -> Patch? {
+  (still, rest) = text.cut('t')
+  row = rest else return patch_in(still)
+  Patch { ..try patch_in(still), travel: try travel_of(try numbers_in(row)) }
+}
+
+fn numbers_in(row: Str) -> List<Int>? {
+  var numbers = List<Int>()
+  for number in row.split('.') { numbers.push(try number.to_int()) }
+  numbers
+}
+
 fn patch_in(text: Str) -> Patch? {
   var rows = List<List<Int>>()
-  for row in text.split('_') {
-    var numbers = List<Int>()
-    for number in row.split('.') { numbers.push(try number.to_int()) }
-    rows.push(numbers)
-  }
-
+  for row in text.split('_') { rows.push(try numbers_in(row)) }
   if not (3 <= rows.size <= 3 + most_rods) { return none }
   Patch {
     flower: try flower_of(rows[0], rows[3..]),
@@ -125,4 +142,12 @@ fn shaping_of(row: [Int]) -> Shaping? {
     release: try release,
     room: try room,
   }
+}
+
+fn travel_of(row: [Int]) -> Travel? {
+  [is_on, time, returns, ..] = row else return none
+  if is_on is not 0 | 1 or returns is not 0 | 1 { return none }
+  at_rest = Travel { time: try Time.of(time), returns: returns == 1 }
+  if row.size == 3 and is_on == 0 { return at_rest }
+  Travel { ..at_rest.with_end(try orbit_of(row[3..] + [0])), is_on: is_on == 1 }
 }

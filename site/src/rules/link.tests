@@ -9,6 +9,22 @@ test "a patch comes back from its code" (
   expect patch_of(code_of(shared)) == shared
 }
 
+test "Travel comes back from a code, whether it's on or off, and with or without an End" (
+  rods: List<Rod>,
+  path: Orbit,
+  end: Orbit?,
+  is_on: Bool,
+  time: Time,
+  returns: Bool,
+) {
+  var trip = Travel { time, returns }
+  if end is some(kept) { trip = trip.with_end(kept).switched(is_on, path) }
+  shared = Patch { flower: Flower(6, :ink, rods), orbit: path, travel: trip }
+  code = code_of(shared)
+  expect patch_of(code) == shared
+  for length in 0..code.size { expect patch_of(code[..length]) is none }
+}
+
 const sample = "5.3_-10.20.300.40.50_1.2.3.4.5_6.-1.80.200.500.3600"
 
 test "a link that's already been sent keeps its meaning" {
@@ -19,6 +35,26 @@ test "a link that's already been sent keeps its meaning" {
     orbit: Orbit { x: -10, y: 20, radius: 300, squeeze: 40, tilt: 50 },
     shaping: Shaping { breath: 1, melt: 2, attack: 3, release: 4, room: 5 },
   }
+}
+
+test "so does one with Travel" {
+  expect patch_of(sealed("{sample}t1.250.0.160.-70.480.32"))?.travel
+    == Travel { is_on: true, end: Orbit { x: 160, y: -70, radius: 480, squeeze: 32 }, time: 250 }
+}
+
+test "Travel that breaks its rules is refused, even with a good seal" {
+  row = each(
+    "",
+    "1.100.0",
+    "2.100.0.0.0.240.0",
+    "1.4.0.0.0.240.0",
+    "1.801.0.0.0.240.0",
+    "1.100.2.0.0.240.0",
+    "1.100.0.0.0.19.0",
+    "1.100.0.0.0.240",
+    "1.100.0.0.0.240.0.0",
+  )
+  expect patch_of(sealed("{sample}t{row}")) is none
 }
 
 test "a damaged code is refused" {

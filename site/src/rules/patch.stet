@@ -4,8 +4,15 @@ import ./flower { Flower }
 import ./orbit { Orbit }
 import ./spectrum { Percent }
 import ./synth { Envelope }
+import ./travel { Travel }
 
-pub data Patch is Json { flower: Flower, orbit: Orbit, shaping: Shaping = Shaping {} }
+// With Travel on, the orbit is its Start.
+pub data Patch is Json {
+  flower: Flower,
+  orbit: Orbit,
+  shaping: Shaping = Shaping {},
+  travel: Travel = Travel {},
+}
 
 // What's done to the wave on its way to the ear. Each is the position of a slider.
 pub data Shaping is Json {

@@ -8,6 +8,7 @@ import ../rules/gallery
 import ../rules/link
 import ../rules/orbit { Orbit }
 import ../rules/patch { Patch }
+import ../rules/travel { Travel }
 import ../rules/wildflower { petal_distance, wildflower }
 import ./studio
 
@@ -52,7 +53,8 @@ pub fn try_surprise() {
   seed = Random.below(1_000_000_000)
   @surprises.change(it => it.seeds.push(seed))
   flower = wildflower(seed)
-  try_patch(Patch { ..studio.patch, flower, orbit: Orbit { radius: petal_distance } })
+  orbit = Orbit { radius: petal_distance }
+  try_patch(Patch { ..studio.patch, flower, orbit, travel: Travel {} })
 }
 
 // Someone who follows a link hasn't asked to give up even their orbit or their sound.
