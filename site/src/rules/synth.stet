@@ -1,8 +1,11 @@
 // Makes the sound, a sample at a time. This runs on the browser's audio thread.
 import ./geometry { nearest }
 import ./note { Note, pitch }
+import ./route { Route }
 import ./spectrum { Harmonic, Percent, harmonics }
 import ./tone { Tone, blend }
+import ./travel { Stop, Travel }
+import ./trip { Pace, Place, Trip }
 import ./wave { Wave, repeats_after }
 
 // A new tone fades in over this many seconds, which is too short to notice and too long to click.
@@ -22,7 +25,16 @@ pub type SampleRate = F64 where 3_000.0 <= it <= 768_000.0
 // In seconds.
 pub data Envelope { attack: F64 = 0.01, release: F64 = 0.3 }
 
-pub type Command = press(Note) | release(Note) | tone(Tone) | envelope(Envelope)
+// A press sets a note off too, so `set_off` is for one that's already down.
+pub type Command =
+  | press(Note)
+  | release(Note)
+  | set_off(Note)
+  | park(Note, Stop)
+  | tone(Tone)
+  | route(Route)
+  | envelope(Envelope)
+  | travel(Travel)
 
 // Whether a note is left on: the last command that names it decides.
 pub spec fn is_left_on(note: Note, was_on: Bool, commands: [Command]) -> Bool {
@@ -48,20 +60,28 @@ type Voice {
   phase: F64 = 0.0,
   level: Share = 0.0,
   age: F64 = 0.0,
+  trip: Trip = Trip(),
+  wake: Wake = Wake {},
 }
+
+// A note that jumps along its route fades from where it was, over `left` more samples. It can jump
+// again meanwhile, so there may be several traces, whose shares add up to 1.
+type Wake { traces: List<Trace> = [], left: Size = 0 }
+data Trace { place: Place, share: Share }
 
 pub type Synth {
   sample_rate: SampleRate,
   envelope: Envelope = Envelope {},
+  pace: Pace = Pace {},
   voices: List<Voice> = [],
   fade: Fade,
-  next_tone: Tone? = none,  // It waits here for the fade that's under way.
+  next_route: Route? = none,  // It waits here for the fade that's under way.
 }
   // A fade is over in a hundredth of a second.
   claim F64(@fade.length) <= @sample_rate / 100.0 + 1.0
 
 // Its length, and what's left of that, are in samples.
-type Fade { from: Tone = Tone.silence(), to: Tone = Tone.silence(), length: Size, left: Size = 0 }
+type Fade { from: Route = Route {}, to: Route = Route {}, length: Size, left: Size = 0 }
   claim @left <= @length
 
 pub fn Synth.new(sample_rate: SampleRate) -> Synth {
@@ -92,23 +112,61 @@ fn Synth.obey(edit self, take command: Command) {
     :release(note) => for edit voice in @voices {
       if voice.note == note { voice.is_held = false }
     }
-    :tone(tone) => @next_tone = tone
+    :set_off(note) => @send_on(note, Trip())
+    :park(note, stop) => @send_on(note, Trip.parked_at(stop))
+    :tone(tone) => @next_route = Route { tones: [tone] }
+    :route(route) => @next_route = route
     :envelope(envelope) => @envelope = envelope
+    :travel(settings) if settings.is_on =>
+      @pace = Pace.of(settings.time, settings.returns, nearest(@sample_rate))
+    :travel(_) => {
+      @pace = Pace {}
+      for edit voice in @voices { voice.jump(Trip(), @fade.length) }
+    }
   }
 }
 
-// A note that's still fading swells again from where it is, since starting over would click.
-fn Synth.press(edit self, note: Note) {
-  at = @voices.find_where(voice => voice.note == note) else return @voices.push(Voice { note })
-  @voices[at] = Voice { ..@voices[at], is_held: true, age: 0.0 }
+fn Synth.send_on(edit self, note: Note, trip: Trip) {
+  for edit voice in @voices {
+    if voice.note == note { voice.jump(trip, @fade.length) }
+  }
 }
 
-// Whether the newest tone that it's been given is silent.
-spec fn Synth.is_hushed(self) -> Bool { (@next_tone else @fade.to).is_silent() }
+fn Voice.jump(edit self, trip: Trip, fade_length: Size) {
+  if trip.place() != @trip.place() and @level > 0.0 { @wake.add(@trip.place(), fade_length) }
+  @trip = trip
+}
+
+// The fade begins again from just the mixture that's sounding now.
+fn Wake.add(edit self, place: Place, fade_length: Size) {
+  older: Share = F64(@left) / F64(fade_length)
+  for edit trace in @traces { trace.share *= older }
+  @traces.push(Trace { place, share: 1.0 - older })
+  @traces.retain(trace => trace.share > 0.0)
+  @left = fade_length
+}
+
+// The stop that each held note is nearest to.
+pub fn Synth.stops(self) -> Map<Note, Stop> {
+  Map.of(@voices.filter(voice => voice.is_held), voice => (voice.note, voice.trip.nearest_stop()))
+}
+
+// A note that's still fading swells again from where it is, since starting from silence would
+// click. Its trip starts over.
+fn Synth.press(edit self, note: Note) {
+  at = @voices.find_where(voice => voice.note == note) else return @voices.push(Voice { note })
+  edit fading = @voices[at]
+  fading.is_held = true
+  fading.age = 0.0
+  fading.jump(Trip(), @fade.length)
+}
+
+// Whether the newest route that it's been given is silent all the way.
+spec fn Synth.is_hushed(self) -> Bool { (@next_route else @fade.to).is_silent() }
 
 // At most how many samples may still have some of an older tone. A fade begins only with a block.
 spec fn Synth.lag(self, block_size: Size) -> Int {
-  if @next_tone is none { return @fade.left }
+  if @next_route is none { return @fade.left }
   if @fade.left == 0 { @fade.length } else { @fade.left + block_size + @fade.length }
 }
 
@@ -142,13 +200,15 @@ pub fn Synth.fill(edit self, edit block: [F32]) {
     every sample in block { sample == 0.0 }
   }
 
-  if @fade.left == 0 and @next_tone.take() is some(tone) {
-    @fade.from = replace(edit @fade.to, tone)
+  if @fade.left == 0 and @next_route.take() is some(route) {
+    @fade.from = replace(edit @fade.to, route)
     @fade.left = @fade.length
   }
 
   block.fill(0.0)
-  for edit voice in @voices { voice.add_to(edit block, @fade, @envelope, @sample_rate) }
+  for edit voice in @voices {
+    voice.add_to(edit block, @fade, @envelope, @pace, @sample_rate)
+  }
 
   for edit sample in block { sample = limited(sample) }
   @fade.left = max(@fade.left - block.size, 0)
@@ -157,7 +217,14 @@ pub fn Synth.fill(edit self, edit block: [F32]) {
 
 fn Voice.is_rising(self) -> Bool { @is_held or @age < shortest_note }
 
-fn Voice.add_to(edit self, edit block: [F32], fade: Fade, envelope: Envelope, rate: SampleRate) {
+fn Voice.add_to(
+  edit self,
+  edit block: [F32],
+  fade: Fade,
+  envelope: Envelope,
+  pace: Pace,
+  rate: SampleRate,
+) {
   claim @note == old @note and @is_held == old @is_held
   claim identical(@phase, phase_after(old @phase, block.size, pitch(@note), rate))
   claim if fade.left == 0 and fade.to.is_silent() {
@@ -171,12 +238,25 @@ fn Voice.add_to(edit self, edit block: [F32], fade: Fade, envelope: Envelope, ra
   fall: Share = inaudible.pow(tick / envelope.release)
   for i in 0..block.size {
     @level = if @is_rising() { min(@level + rise, 1.0) } else { @level * fall }
-    height = fade.height_at(@phase, octaves, i)
+    height = @height(fade, octaves, i)
     block[i] += F32(height * @level * note_volume)
     @phase += step
     @phase -= @phase.floor()
     @age += tick
+    @trip.advance(pace)
+    if @wake.left > 0 { @wake.left -= 1 }
   }
+}
+
+fn Voice.height(self, fade: Fade, octaves: Int, samples_on: Size) -> F64 {
+  height = fade.height_at(@trip.place(), @phase, octaves, samples_on)
+  if @wake.left == 0 { return height }
+  var behind = 0.0
+  for trace in @wake.traces {
+    behind += trace.share * fade.height_at(trace.place, @phase, octaves, samples_on)
+  }
+
+  blend(height, behind, F64(@wake.left) / F64(fade.length))
 }
 
 // How many whole octaves there are from a note up to half the sample rate.
@@ -190,10 +270,10 @@ pub fn played_by(note: Note, all: [Harmonic], rate: SampleRate) -> [Harmonic] {
   all[..if octaves < 0 { 0 } else { min(1 << octaves, all.size) }]
 }
 
-fn Fade.height_at(self, phase: F64, octaves: Int, samples_on: Size) -> F64 {
-  height = @to.height_at(phase, octaves)
+fn Fade.height_at(self, place: Place, phase: F64, octaves: Int, samples_on: Size) -> F64 {
+  height = @to.height_at(place, phase, octaves)
   if samples_on >= @left { return height }
-  blend(height, @from.height_at(phase, octaves), F64(@left - samples_on) / F64(@length))
+  blend(height, @from.height_at(place, phase, octaves), F64(@left - samples_on) / F64(@length))
 }
 
 // Leaves ordinary playing alone, and bends the peaks of a large chord so that they don't clip.

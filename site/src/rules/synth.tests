@@ -1,9 +1,11 @@
 import math { pi, tau }
 import ./flower { Flower }
+import ./gallery
 import ./orbit { Orbit }
 import ./patch { Shaping }
 import ./rod { Rod }
 import ./spectrum { bars, harmonics }
+import ./travel { last_stop, stop_between }
 import ./wave { Wave }
 
 const rate = 48_000
@@ -274,5 +276,126 @@ test "the harmonics that a note is said to play are those that are heard" {
   expect 2 * played.size * hertz <= sample_rate
   for number in 1..=sample_rate / 2 / hertz {
     expect (loudness_at(samples, number * hertz, sample_rate) > 0.0004) == (number <= played.size)
+  }
+}
+
+fn lotus_tone(orbit: Orbit) -> Tone {
+  Tone.of(harmonics(Wave.traced(gallery.lotus.flower, orbit), 25))
+}
+
+fn timed(time: travel.Time, returns: Bool = false) -> Command {
+  :travel(Travel { time, returns }.switched(true, gallery.lotus.orbit))
+}
+
+fn lotus_route(end: Orbit, start: Orbit = gallery.lotus.orbit) -> Route {
+  Route { tones: List.filled_by(last_stop + 1, stop => lotus_tone(stop_between(start, end, stop))) }
+}
+
+// Its tone has faded in, and no key is down.
+fn ready(commands: [Command]) -> Synth {
+  var synth = Synth(F64(rate))
+  synth.obey_all(commands)
+  _ = synth.listen(20)
+  synth
+}
+
+test "a note at a stop makes just the samples that a still orbit there does" {
+  (start, end) =
+    (Orbit { radius: 80 }, Orbit { x: each(0, 160), radius: 800, squeeze: each(0, 32) })
+  route = lotus_route(end, start: start)
+  for stop in 0..=last_stop {
+    var parked = ready([:route(route), timed(5, returns: true)])
+    var still = ready([:tone(lotus_tone(stop_between(start, end, stop)))])
+    parked.obey_all([:press(a4), :park(a4, stop)])
+    still.obey(:press(a4))
+    expect parked.listen(30) == still.listen(30)
+  }
+}
+
+test "between two stops, a note fades evenly from one's wave to the other's" {
+  route = lotus_route(Orbit { x: 160, radius: 300, squeeze: 32 })
+  var synth = ready([:route(route), timed(16)])
+  synth.obey(:press(a4))
+  stills = route.tones.map(tone => {
+    var still = ready([:tone(tone)])
+    still.obey(:press(a4))
+    still.listen(200)
+  })
+
+  // There are 480 samples from one stop to the next.
+  for i, sample in synth.listen(200) {
+    (from, to) = (stills[min(i / 480, 16)][i], stills[min(i / 480 + 1, 16)][i])
+    expect (sample - (from + (to - from) * F32(i % 480) / 480.0)).abs() < 1e-6
+  }
+}
+
+// Each stop is the first harmonic alone, turned a little further, so End is Start upside down.
+fn turning_route() -> Route {
+  Route {
+    tones: List.filled_by(last_stop + 1, stop => {
+      turn = pi * F64(stop) / 16.0
+      Tone.of([Harmonic { cosine: turn.cos(), sine: turn.sin() }])
+    }),
+  }
+}
+
+type Move = press | release | set_off | park(Stop) | time(travel.Time, Bool) | travel_off
+
+fn Move.command(self, note: Note) -> Command {
+  match self {
+    :press => :press(note)
+    :release => :release(note)
+    :set_off => :set_off(note)
+    :park(stop) => :park(note, stop)
+    :time(time, returns) => timed(time, returns: returns)
+    :travel_off => :travel(Travel {})
+  }
+}
+
+test "however soon and often a note jumps, it never clicks" (moves: [(Move, u8); 8]) {
+  var synth = ready([:route(turning_route()), timed(5)])
+  synth.obey(:press(33))
+  var samples = synth.listen(55)
+  for (move, wait) in moves {
+    synth.obey(move.command(33))
+    samples.append(synth.listen(wait % 14))
+  }
+
+  // The wave itself moves by up to 0.0015 in a sample, and a jump from End to Start would be 0.4.
+  for i in 1..samples.size { expect (samples[i] - samples[i - 1]).abs() < 0.003 }
+}
+
+test "whatever is done to other notes, a note is where it would be alone" (
+  moves: [(Move, Bool, u8); 8],
+) {
+  var alone = ready([timed(5, returns: true)]), together = ready([timed(5, returns: true)])
+  alone.obey(:press(a4))
+  together.obey(:press(a4))
+  for (move, is_mine, wait) in moves {
+    note: Note = if is_mine { a4 } else { 70 + Int(wait) % 2 }
+    together.obey(move.command(note))
+    if is_mine or move is :time(_, _) | :travel_off { alone.obey(move.command(note)) }
+    _ = (alone.listen(wait % 14), together.listen(wait % 14))
+    expect together.voices.filter(voice => voice.note == a4) == alone.voices
+  }
+}
+
+test "a note travels on while it fades, and starts over when it's struck again" {
+  var synth = ready([:route(turning_route()), timed(16)])
+  synth.obey_all([:press(a4), :release(a4)])
+  _ = synth.listen(120)
+  expect synth.voices[0].trip.nearest_stop() == 12 and synth.stops().is_empty()
+  synth.obey(:press(a4))
+  _ = synth.listen(30)
+  expect synth.stops().get(a4) == 3
+}
+
+test "turning Travel off takes a note to Start, and it sets off when Travel is on again" {
+  var synth = ready([timed(16)])
+  synth.obey(:press(a4))
+  for (command, stop) in [(timed(16), 5), (Command.travel(Travel {}), 0), (timed(8), 10)] {
+    synth.obey(command)
+    _ = synth.listen(50)
+    expect synth.stops().get(a4) == stop
   }
 }

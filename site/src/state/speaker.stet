@@ -55,7 +55,10 @@ fn post(command: Command) {
   if @audio is none { @audio = AudioContext() }
 
   // Only the newest tone matters, and each one is large.
-  if command is :tone(_) { @outbox.retain(waiting => waiting is not :tone(_)) }
+  if command is :tone(_) | :route(_) {
+    @outbox.retain(waiting => waiting is not :tone(_) | :route(_))
+  }
+
   @outbox.push(command)
   wake()
 }
