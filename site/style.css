@@ -13,6 +13,7 @@ body {
   --accent: #352e56;
   --muted-foreground: #aba4c6;
   --glow: #ffd98a;
+  --end: #ff9bf0;
   --well: #0b0915;
   --radius: 0.6rem;
   --font-serif: "Iowan Old Style", "Palatino Linotype", Palatino, Georgia, serif;
@@ -57,6 +58,7 @@ main {
   gap: 1rem;
 }
 
+.middle { display: grid; grid-area: stage; grid-template: minmax(0, 1fr) auto / minmax(0, 1fr); gap: 0.3rem }
 .tools, .readouts { display: grid; gap: 0.6rem; overflow-y: auto; scrollbar-width: thin }
 .tools { grid-area: tools; grid-template: 1fr auto / minmax(0, 1fr) }
 .readouts { grid-area: readouts; grid-template: minmax(9rem, 1fr) minmax(10rem, 1.12fr) auto / minmax(0, 1fr) }
@@ -105,6 +107,7 @@ main {
   .instrument { grid-template-rows: auto 1fr auto; height: auto; min-height: 100dvh }
   .instrument > footer { position: sticky; bottom: 0; z-index: 1; margin: 0 -1rem; padding: 0.5rem 0.6rem; background: var(--background) }
   main { grid-template: "tools stage" auto "readouts readouts" auto / 17.5rem minmax(0, 1fr) }
+  .middle { grid-template-rows: auto auto; align-content: center }
   .tools, .readouts { overflow: visible }
   .readouts { grid-template: none / repeat(auto-fit, minmax(min(20rem, 100%), 1fr)) }
   .readouts > :last-child { grid-column: 1 / -1 }

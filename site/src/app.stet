@@ -16,6 +16,7 @@ import ./views/shelf { Shelf }
 import ./views/stage { Stage }
 import ./views/toolbar { Toolbar }
 import ./views/tools { Tools }
+import ./views/travel_bar { TravelBar }
 import ./views/wave_chart { WaveChart }
 
 with Speaker = BrowserSpeaker {}
@@ -24,7 +25,7 @@ with Speaker = BrowserSpeaker {}
 claim never uses Speaker.send except [keys.changed_aloud, player.send_setting]
 
 // No flower is swapped for another, other than by the code that looks after the shelf.
-claim never uses studio.change except [keepsakes.replace_own, studio.change_orbit]
+claim never uses studio.change except [keepsakes.replace_own]
 
 view Page() {
   <div
@@ -39,7 +40,10 @@ view Page() {
       <Toolbar/>
     </header>
     <main>
-      <Stage/>
+      <div class="middle">
+        <Stage/>
+        <TravelBar/>
+      </div>
       <Tools/>
       <div class="readouts">
         <WaveChart/>

@@ -1,5 +1,5 @@
 // Ways to read the page back, which the page tests share.
-import test_tabs { BrowserTab, css }
+import test_tabs { BrowserTab, css, open_tab }
 import ./rules/note { note_name }
 import ./rules/synth { Command }
 import ./rules/tone { Tone }
@@ -62,9 +62,22 @@ pub fn number(tab: BrowserTab, selector: Str, name: Str) -> F64 {
 pub fn lap_summary(tab: BrowserTab) -> Text { tab.texts(css(".lap-summary")).join("") }
 
 // The orbit as it's drawn, such as "translate(0 0) rotate(0) 240 by 480".
-pub fn drawn_orbit(tab: BrowserTab) -> Text {
-  place = tab.attribute(css(".orbit"), "transform") else panic("the orbit has no place")
-  "{place} {number(tab, ".track", "rx")} by {number(tab, ".track", "ry")}"
+pub fn drawn_orbit(tab: BrowserTab) -> Text { drawn_ring(tab, ".orbit") }
+
+pub fn drawn_ends(tab: BrowserTab) -> List<Text> {
+  [drawn_orbit(tab), drawn_ring(tab, ".destination")]
+}
+
+fn drawn_ring(tab: BrowserTab, ring: Str) -> Text {
+  place = tab.attribute(css(ring), "transform") else panic("the orbit has no place")
+  "{place} {number(tab, "{ring} .track", "rx")} by {number(tab, "{ring} .track", "ry")}"
+}
+
+// Lotus, with Travel just turned on.
+pub fn open_traveling() -> BrowserTab {
+  tab = open_tab("/")
+  tab.click("Travel")
+  tab
 }
 
 // Presses at one point of the slice and moves to another, without letting go.

@@ -4,7 +4,7 @@ import ./flower { Flower }
 import ./orbit { Orbit }
 import ./spectrum { Percent }
 import ./synth { Envelope }
-import ./travel { Travel }
+import ./travel { Terminus, Travel }
 
 // With Travel on, the orbit is its Start.
 pub data Patch is Json {
@@ -12,6 +12,24 @@ pub data Patch is Json {
   orbit: Orbit,
   shaping: Shaping = Shaping {},
   travel: Travel = Travel {},
+}
+
+pub fn Patch.orbit_at(self, terminus: Terminus) -> Orbit {
+  match terminus {
+    :start => @orbit
+    :end => @travel.end_for(@orbit)
+  }
+}
+
+// The two ends share a tilt, so that changes for both.
+pub fn Patch.set_orbit(edit self, terminus: Terminus, orbit: Orbit) {
+  match terminus {
+    :start => @orbit = orbit
+    :end => {
+      @orbit.tilt = orbit.tilt
+      @travel = @travel.with_end(orbit)
+    }
+  }
 }
 
 // What's done to the wave on its way to the ear. Each is the position of a slider.

@@ -123,6 +123,13 @@ task watch_focus {
   let_go()
 }
 
+// A drag doesn't pass from one end to the other.
+task watch_ends {
+  restart on studio.travels, studio.chosen
+
+  if @carried is some(:orbit(_)) { let_go() }
+}
+
 // Neither the wheel nor a run of arrow keys says when it's done, so a pause ends the step.
 action settle_soon() {
   restart if running

@@ -2,6 +2,7 @@
 import math { tau }
 import ../rules/note { Note, pitch }
 import ./player
+import ./studio
 import ./voice
 
 // The real point makes hundreds of laps a second, so it's drawn this many times slower.
@@ -50,7 +51,8 @@ fn advance(seconds: F64) {
 }
 
 // After the last note the orbit finishes its breath, so that a fading note doesn't change abruptly.
+// While notes travel it doesn't breathe, so afterward it begins from its full size.
 fn breathe(seconds: F64) {
   @breath += seconds / seconds_per_breath
-  if @breath >= 1.0 { @breath = 0.0 }
+  if @breath >= 1.0 or studio.travels { @breath = 0.0 }
 }

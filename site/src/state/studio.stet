@@ -6,6 +6,7 @@ import ../rules/flower { Flower }
 import ../rules/gallery
 import ../rules/orbit { Orbit }
 import ../rules/patch { Patch, Shaping }
+import ../rules/travel { Terminus, Time }
 
 // A new tab starts with the patch that was changed last. From then on it has one of its own, so
 // that one tab never changes the flower in another, even across a reload.
@@ -18,9 +19,15 @@ var settled: Patch = @patch
 // It forgets nothing, since an arrow key on a slider can make a thousand steps in half a minute.
 var history = History<Patch>.new(max_steps: Size.largest())
 
+var last_chosen = Terminus.start
+
 pub live flower = @patch.flower
-pub live orbit = @patch.orbit
 pub live shaping = @patch.shaping
+pub live travels = @patch.travel.is_on
+
+// The end that the controls work on, and its orbit.
+pub live chosen: Terminus = if @travels { @last_chosen } else { :start }
+pub live orbit = @patch.orbit_at(@chosen)
 
 pub live can_undo = @patch != @settled or @history.can_undo()
 pub live can_redo = @patch == @settled and @history.can_redo()
@@ -37,7 +44,12 @@ pub fn adjust_flower<R: Owned>(adjust: pure fn(edit Flower) -> R) -> R {
   adjust(edit @patch.flower)
 }
 
-pub fn adjust_orbit(orbit: Orbit) { @patch.orbit = orbit }
+pub fn adjust_orbit(orbit: Orbit) {
+  terminus = @chosen
+  @patch.set_orbit(terminus, orbit)
+}
+
+pub fn adjust_time(time: Time) { @patch.travel.time = time }
 pub fn adjust_shaping(shaping: Shaping) { @patch.shaping = shaping }
 
 pub fn settle() {
@@ -62,7 +74,25 @@ pub fn change_flower(make_change: pure fn(edit Flower)) {
   settle()
 }
 
-pub fn change_orbit(orbit: Orbit) { change(Patch { ..@patch, orbit }) }
+pub fn change_orbit(orbit: Orbit) {
+  settle()
+  adjust_orbit(orbit)
+  settle()
+}
+
+pub fn switch_travel(is_on: Bool) {
+  settle()
+  @patch.travel = @patch.travel.switched(is_on, @patch.orbit)
+  settle()
+}
+
+pub fn switch_return(returns: Bool) {
+  settle()
+  @patch.travel.returns = returns
+  settle()
+}
+
+pub fn choose(terminus: Terminus) { @last_chosen = terminus }
 
 pub fn step_back() {
   settle()

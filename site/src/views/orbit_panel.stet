@@ -2,6 +2,7 @@
 import icons { Icon }
 import ../rules/orbit { Orbit, largest_radius, smallest_radius, tightest_squeeze }
 import ../rules/patch { Shaping }
+import ../rules/travel { Terminus }
 import ../state/studio
 import ./slider { Slider, size_reading }
 
@@ -9,7 +10,7 @@ pub view OrbitPanel() {
   live now = studio.orbit
 
   <p>
-    "Play a key, and drag the white ring across the glass. Its round handle sizes it, and its diamond squeezes it."
+    "{hint(studio.travels, studio.chosen)} Its round handle sizes it, and its diamond squeezes it."
   </p>
   <Slider
     label="Size"
@@ -38,6 +39,7 @@ pub view OrbitPanel() {
       label="Breathe"
       position={studio.shaping.breath}
       reading="{studio.shaping.breath}%"
+      is_disabled={studio.travels}
       on.slide={studio.adjust_shaping(Shaping { ..studio.shaping, breath: value })}
     />
     <button
@@ -50,4 +52,10 @@ pub view OrbitPanel() {
       <Icon name={icons.circle}/>"Round"
     </button>
   </div>
+}
+
+table hint(travels: Bool, chosen: Terminus) -> Str {
+  false | _      => "Play a key, and drag the white ring across the glass."
+  true  | :start => "You're setting Start, which is the white ring."
+  true  | :end   => "You're setting End, which is the dashed pink ring."
 }

@@ -3,8 +3,10 @@ import ../rules/geometry { nearest }
 import ../rules/orbit { Orbit }
 import ../rules/steering { Grip, stalk_length }
 
-pub view Track(orbit: Orbit) {
-  <g class="orbit" transform="translate({orbit.x} {orbit.y}) rotate({orbit.tilt})">
+pub type Ring = orbit | destination
+
+pub view Track(orbit: Orbit, ring: Ring = :orbit) {
+  <g class="{ring.name}" transform="translate({orbit.x} {orbit.y}) rotate({orbit.tilt})">
     <ellipse class="shadow" rx={orbit.short_radius()} ry={orbit.radius}/>
     <ellipse class="track" rx={orbit.short_radius()} ry={orbit.radius}/>
   </g>

@@ -7,6 +7,7 @@ pub view Slider(
   reading: Str,
   least: Int = 0,
   most: Int = 100,
+  is_disabled: Bool = false,
   on.slide: Int,
 ) {
   <label class="slider">
@@ -19,6 +20,7 @@ pub view Slider(
       min={least}
       max={most}
       value={position}
+      disabled={is_disabled}
       on.input={on.slide(value)}
       on.change={studio.settle()}
     />

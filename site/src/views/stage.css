@@ -1,4 +1,4 @@
-.stage { display: grid; grid-area: stage; place-items: center; container-type: size }
+.stage { display: grid; place-items: center; container-type: size }
 
 .slice {
   position: relative;
@@ -22,6 +22,7 @@
 
 .surface:focus:not(:focus-visible) { outline: none }
 .for-add_rods { cursor: crosshair }
+.for-end { --chosen: var(--end) }
 .dragging { cursor: grabbing }
 
 .spoke { stroke: #ffffff55; stroke-width: 3; stroke-dasharray: 10 14 }

@@ -10,7 +10,7 @@ import ./orbit_track { Comet, Handles, Track }
 
 pub view Stage() {
   <div class="stage">
-    <div class="slice">
+    <div class="slice" class.for-end={studio.chosen == :end}>
       <Glass flower={studio.flower} aria-hidden="true"/>
       <svg
         class="surface for-{bench.tool.name}"
@@ -40,7 +40,12 @@ pub view Stage() {
             <g class="preview"><Copies rod={bench.next_rod} repeats={studio.flower.repeats}/></g>
           }
         }
-        <Track orbit={voice.orbit}/>
+        if studio.travels {
+          <Track orbit={studio.patch.orbit_at(:start)}/>
+          <Track orbit={studio.patch.orbit_at(:end)} ring={:destination}/>
+        } else {
+          <Track orbit={voice.orbit}/>
+        }
         for note, share in motion.points key note { <Comet orbit={voice.orbit} share={share}/> }
       </svg>
     </div>
