@@ -10,7 +10,7 @@ import { tmpdir } from "node:os"
 import { extname, join } from "node:path"
 import { setTimeout as sleep } from "node:timers/promises"
 
-const types = { ".html": "text/html", ".js": "text/javascript", ".mjs": "text/javascript" }
+const types = { ".html": "text/html", ".js": "text/javascript", ".mjs": "text/javascript", ".wasm": "application/wasm" }
 
 const server = createServer(async (request, response) => {
   const file = join(process.env.SITE, request.url === "/" ? "index.html" : request.url)

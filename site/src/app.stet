@@ -1,4 +1,5 @@
 // A synthesizer whose wave is whatever an orbit crosses on a slice of millefiori glass.
+import site
 import widgets/toasts { ToastList }
 import widgets/tooltips { Tooltips }
 import ./state/commands
@@ -18,6 +19,8 @@ import ./views/toolbar { Toolbar }
 import ./views/tools { Tools }
 import ./views/travel_bar { TravelBar }
 import ./views/wave_chart { WaveChart }
+
+const config = site.Config { wasm: ["site/src/rules/survey"] }
 
 with Speaker = BrowserSpeaker {}
 

@@ -1,7 +1,7 @@
 // Ways to read the page back, which the page tests share.
 import test_tabs { BrowserTab, css, open_tab }
 import ./rules/note { note_name }
-import ./rules/synth { Command }
+import ./rules/synth { Command, Synth }
 import ./rules/tone { Tone }
 import ./state/mixer { Levels }
 import ./state/speaker { Speaker }
@@ -11,6 +11,35 @@ pub data FakeSpeaker {}
 pub FakeSpeaker is Speaker {
   fn send(self, _command: Command) {}
   fn mix(self, _levels: Levels) {}
+}
+
+// This makes a cycle of A4 just 100 samples.
+pub const test_rate = 44_000
+
+// Plays the real synthesizer by the test's clock, and records it from the first command on.
+pub shared type PlayingSpeaker {
+  pub synth: Synth = Synth(F64(test_rate)),
+  pub recording: List<F32> = [],
+  pub began: Moment? = none,
+}
+
+pub PlayingSpeaker is Speaker {
+  fn send(edit self, command: Command) {
+    @catch_up()
+    @synth.obey_all([command])
+  }
+
+  fn mix(edit self, _levels: Levels) { @catch_up() }
+}
+
+fn PlayingSpeaker.catch_up(edit self) {
+  began = @began else Clock.now()
+  @began = began
+  var block = List.filled(test_rate / 1000, F32(0.0))
+  for _ in @recording.size / block.size..(Clock.now() - began).ms() {
+    @synth.fill(edit block)
+    @recording.extend(block)
+  }
 }
 
 // The notes that the speaker has been told to play, and not yet to stop.

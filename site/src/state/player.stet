@@ -7,6 +7,7 @@ import ../rules/synth { Command }
 import ./keys
 import ./mixer { Levels }
 import ./speaker { Speaker }
+import ./stops
 import ./studio
 import ./voice
 
@@ -28,10 +29,18 @@ pub live home_note: Note = 12 * (@octave + 1)
 pub fn press(holder: Holder, note: Note) {
   @has_played = true
   @latest_note = note
+  was_down = @notes.has(note)
   keys.change((edit it) => {
     it.release(:audition)
     it.press(holder, note)
   })
+
+  if not studio.travels { return }
+  if holder == :audition {
+    send_setting(:park(note, studio.chosen.stop))
+  } else if was_down {
+    send_setting(:set_off(note))
+  }
 }
 
 // A key that a person has struck. With Hold on, it stays down until it's struck again.
@@ -96,16 +105,30 @@ task watch_focus {
 }
 
 fn send_setting(command: Command) {
-  proved require command is :tone(_) | :envelope(_)
+  proved require command is not :press(_) | :release(_)
 
   Speaker.send(command)
 }
 
 task send_tone {
-  run while @has_played
+  run while @has_played and not studio.travels
   restart on voice.harmonics
 
   send_setting(:tone(voice.tone))
+}
+
+task send_route {
+  run while @has_played and studio.travels
+  restart on stops.latest
+
+  if stops.latest is some(survey) { send_setting(:route(survey.route)) }
+}
+
+task send_travel {
+  run while @has_played
+  restart on studio.patch.travel
+
+  send_setting(:travel(studio.patch.travel))
 }
 
 task send_shaping {

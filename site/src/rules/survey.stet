@@ -1,0 +1,41 @@
+// Finds the sound at each of the stops. A worker runs this as Wasm, which takes a third of the
+// time.
+import ./color { Color }
+import ./flower { Flower }
+import ./geometry { Repeats }
+import ./orbit { Orbit }
+import ./rod { Rod }
+import ./route { Route }
+import ./spectrum { Percent, harmonics }
+import ./tone { Tone }
+import ./travel { last_stop, stop_between }
+import ./wave { Wave }
+
+// All of a patch that the stops depend on. Only plain data can be passed to Wasm, so the flower is
+// in parts.
+pub data Plan {
+  repeats: Repeats,
+  ground: Color,
+  rods: List<Rod>,
+  start: Orbit,
+  end: Orbit,
+  melt: Percent,
+}
+
+// `cycles` has the cycles in each stop's lap.
+pub data Survey { route: Route, cycles: List<Int> }
+
+// The page's own thread calls `Survey.of`, so that it needn't load the Wasm.
+export fn survey_in_wasm(plan: Plan) -> Survey { Survey.of(plan) }
+
+pub fn Survey.of(plan: Plan) -> Survey {
+  flower = Flower(plan.repeats, plan.ground, plan.rods)
+  waves = List.filled_by(
+    last_stop + 1,
+    stop => Wave.traced(flower, stop_between(plan.start, plan.end, stop)),
+  )
+  Survey {
+    route: Route { tones: waves.map(wave => Tone.of(harmonics(wave, plan.melt))) },
+    cycles: waves.map(wave => wave.cycles_per_lap()),
+  }
+}
