@@ -1,8 +1,9 @@
 // Ways to read the page back, which the page tests share.
-import test_tabs { BrowserTab, css, open_tab }
-import ./rules/note { note_name }
+import test_tabs { BrowserTab, css, open_tab, wait }
+import ./rules/note { Note, note_name }
 import ./rules/synth { Command, Synth }
 import ./rules/tone { Tone }
+import ./rules/travel { Stop }
 import ./state/mixer { Levels }
 import ./state/speaker { Speaker }
 
@@ -11,6 +12,7 @@ pub data FakeSpeaker {}
 pub FakeSpeaker is Speaker {
   fn send(self, _command: Command) {}
   fn mix(self, _levels: Levels) {}
+  fn stops(self) -> Map<Note, Stop> { Map() }
 }
 
 // This makes a cycle of A4 just 100 samples.
@@ -30,6 +32,11 @@ pub PlayingSpeaker is Speaker {
   }
 
   fn mix(edit self, _levels: Levels) { @catch_up() }
+
+  fn stops(edit self) -> Map<Note, Stop> {
+    @catch_up()
+    @synth.stops()
+  }
 }
 
 fn PlayingSpeaker.catch_up(edit self) {
@@ -125,4 +132,24 @@ pub fn drag(tab: BrowserTab, from: (F64, F64), to: (F64, F64)) {
 pub fn shown_patch(tab: BrowserTab) -> Text {
   tab.click("Copy link")
   tab.copied()?.cut('#').1 else panic("no link was copied")
+}
+
+// The same, once End's sliders are set and its stops have been found.
+pub fn with_end(settings: [(Str, Str)]) -> BrowserTab {
+  tab = open_traveling()
+  tab.set_frame_rate(10)
+  tab.click("End")
+  for (label, position) in settings { tab.type(label, position) }
+  wait(100ms)
+  tab
+}
+
+pub const eight_seconds = ("Time", "240")
+
+pub fn from_amber_to(end_size: Str) -> BrowserTab {
+  tab = with_end([("Size", end_size)])
+  tab.click("Start")
+  tab.type("Size", "80")
+  wait(100ms)
+  tab
 }

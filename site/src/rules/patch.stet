@@ -4,7 +4,7 @@ import ./flower { Flower }
 import ./orbit { Orbit }
 import ./spectrum { Percent }
 import ./synth { Envelope }
-import ./travel { Terminus, Travel }
+import ./travel { Stop, Terminus, Travel, stop_between }
 
 // With Travel on, the orbit is its Start.
 pub data Patch is Json {
@@ -19,6 +19,10 @@ pub fn Patch.orbit_at(self, terminus: Terminus) -> Orbit {
     :start => @orbit
     :end => @travel.end_for(@orbit)
   }
+}
+
+pub fn Patch.orbit_at_stop(self, stop: Stop) -> Orbit {
+  stop_between(@orbit, @orbit_at(:end), stop)
 }
 
 // The two ends share a tilt, so that changes for both.

@@ -5,9 +5,7 @@ import ./trip { Place, stop_length }
 // There's a tone for each stop. A still orbit has only one, which is heard everywhere.
 pub data Route { tones: List<Tone> = [] }
 
-pub spec fn Route.is_silent(self) -> Bool {
-  every tone in @tones { tone.is_silent() }
-}
+pub fn Route.is_silent(self) -> Bool { @tones.all(tone => tone.is_silent()) }
 
 // Between two stops, it fades evenly from one's wave to the other's.
 pub fn Route.height_at(self, place: Place, phase: F64, octaves: Int) -> F64 {

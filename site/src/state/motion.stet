@@ -1,7 +1,11 @@
-// What moves while notes are down: a point for each note, and the orbit's breathing.
+// What moves while notes are down: a point for each note, its stop, and the orbit's breathing.
 import math { tau }
 import ../rules/note { Note, pitch }
+import ../rules/travel { Stop }
+import ./keys
 import ./player
+import ./speaker { Speaker }
+import ./stops
 import ./studio
 import ./voice
 
@@ -12,6 +16,18 @@ const seconds_per_breath = 4.0
 
 // How far round the lap each note's point is.
 pub var points = Map<Note, F64>()
+
+var nearest_stops = Map<Note, Stop>()
+
+// A note that the speaker hasn't reported yet is where it began.
+pub fn stop_of(note: Note) -> Stop {
+  if not studio.travels { return 0 }
+  if keys.down.by.get(:audition) == note {
+    studio.chosen.stop
+  } else {
+    @nearest_stops.get(note) else 0
+  }
+}
 
 // How far through a breath the orbit is, from 0 to 1.
 var breath = 0.0
@@ -28,6 +44,7 @@ task race {
   restart on @is_moving
 
   @points = Map()
+  @nearest_stops = Map()
   var last_frame = await Window.next_frame()
   while @is_moving or @breath > 0.0 {
     now = await Window.next_frame()
@@ -39,15 +56,21 @@ task race {
 }
 
 fn advance(seconds: F64) {
+  @nearest_stops = if studio.travels { Speaker.stops() } else { Map() }
   var moved = Map<Note, F64>()
   for note in player.notes {
-    laps = voice.wave.laps_per_second(pitch(note)) * seconds / F64(slow_motion)
+    laps = laps_per_second(note) * seconds / F64(slow_motion)
     moved[note] = ((@points.get(note) else @start) + laps).floor_mod(1.0)
   }
 
   @start = moved.values().first() else @start
   @points = moved
   breathe(seconds)
+}
+
+fn laps_per_second(note: Note) -> F64 {
+  survey = stops.latest else return voice.wave.laps_per_second(pitch(note))
+  pitch(note) / F64(survey.cycles[stop_of(note)])
 }
 
 // After the last note the orbit finishes its breath, so that a fading note doesn't change abruptly.

@@ -14,21 +14,24 @@ import ./voice
 pub const lowest_octave = 2
 pub const highest_octave = 6
 
-var has_played = false
-
 pub var octave = 4
 pub var volume: Percent = 80
 pub var is_holding = false
-pub var latest_note: Note = 60
 
+// Each note that has been played, with the latest last.
+var struck: List<Note> = []
+
+live has_played = not @struck.is_empty()
 pub live notes = keys.down.notes()
+pub live latest_note: Note = @struck.last() else 60
+pub live newest_held: Note? = @struck.last_where(note => @notes.has(note))
 
 // The C that the computer's A key plays.
 pub live home_note: Note = 12 * (@octave + 1)
 
 pub fn press(holder: Holder, note: Note) {
-  @has_played = true
-  @latest_note = note
+  @struck.retain(other => other != note)
+  @struck.push(note)
   was_down = @notes.has(note)
   keys.change((edit it) => {
     it.release(:audition)

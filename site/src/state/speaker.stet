@@ -2,12 +2,17 @@
 import browser
 import sound
 import ../rules/limiter { Limiter, ears }
+import ../rules/note { Note }
 import ../rules/synth { Command, SampleRate, Synth }
+import ../rules/travel { Stop }
 import ./mixer { Levels, Mixer }
 
 pub port Speaker {
   send(command: Command)
   mix(levels: Levels)
+
+  // The stop that each held note is nearest to. Only the sound knows, since it keeps the time.
+  stops() -> Map<Note, Stop>
 }
 
 pub data BrowserSpeaker {}
@@ -15,6 +20,7 @@ pub data BrowserSpeaker {}
 pub BrowserSpeaker is Speaker {
   fn send(self, command: Command) { post(command) }
   fn mix(self, levels: Levels) { set_levels(levels) }
+  fn stops(self) -> Map<Note, Stop> { ask_for_stops() }
 }
 
 pub type Trouble = no_web_audio | no_audio_thread | refused
@@ -41,12 +47,22 @@ pub var sample_rate: SampleRate = 48_000.0
 // The commands that the audio thread hasn't been given yet.
 var outbox: List<Command> = []
 
+// What the audio thread last said, and whether to ask it again.
+var reported_stops = Map<Note, Stop>()
+var wants_stops = false
+
 var mixing: Mixer? = none
 var wanted_levels = Levels {}
 
 fn set_levels(levels: Levels) {
   @wanted_levels = levels
   if @mixing is some(mixing) { mixing.set(levels) }
+}
+
+// It answers with the last report, which is a frame old if it's asked in each.
+fn ask_for_stops() -> Map<Note, Stop> {
+  @wants_stops = true
+  @reported_stops
 }
 
 fn post(command: Command) {
@@ -102,8 +118,12 @@ task deliver {
   outlet.connect(context.destination)
   @mixing = Mixer(context, node, outlet, @wanted_levels)
   loop {
-    await until not @outbox.is_empty()
+    await until not @outbox.is_empty() or @wants_stops
+    @wants_stops = false
     commands = replace(edit @outbox, [])
-    await synth.run((edit it) => it.obey_all(commands))
+    @reported_stops = await synth.run((edit it) => {
+      it.obey_all(commands)
+      it.stops()
+    })
   }
 }

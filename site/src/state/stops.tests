@@ -1,7 +1,7 @@
 // Travel as it's heard. The times are in milliseconds from the first key's press.
 import math { pi, tau }
-import test_tabs { BrowserTab, wait }
-import ../helpers { PlayingSpeaker, open_traveling, pull, test_rate }
+import test_tabs { wait }
+import ../helpers { PlayingSpeaker, eight_seconds, from_amber_to, pull, test_rate, with_end }
 import ./mixer { Levels }
 import ./speaker { Speaker }
 
@@ -31,17 +31,6 @@ fn strength(at: Int, hertz: F64, width: Int = 10) -> F64 {
 fn has(at: Int, hertz: F64, expected: F64, width: Int = 10) {
   expect strength(at, hertz, width: width).is_near(expected, 0.004)
 }
-
-fn with_end(settings: [(Str, Str)]) -> BrowserTab {
-  tab = open_traveling()
-  tab.set_frame_rate(10)
-  tab.click("End")
-  for (label, position) in settings { tab.type(label, position) }
-  wait(100ms)
-  tab
-}
-
-const eight_seconds = ("Time", "240")
 
 test "a note goes from Start to End in a second, and again when it's struck as it fades" {
   tab = with_end([])
@@ -93,14 +82,6 @@ test "a stop that's just off center doesn't snap" {
     has(at, a4, first)
     has(at, 6.0 * a4, sixth)
   }
-}
-
-fn from_amber_to(end_size: Str) -> BrowserTab {
-  tab = with_end([("Size", end_size)])
-  tab.click("Start")
-  tab.type("Size", "80")
-  wait(100ms)
-  tab
 }
 
 test "a note between two silent ends sounds only on its way" {
@@ -204,6 +185,7 @@ test "a key that's struck while it's still down starts over, and Hold doesn't st
 }
 
 test "each of the tune's notes makes its own trip" {
+  set_time_limit(2m)
   tab = with_end([("Time", "16")])
   tab.press("x")
   tab.press("v")

@@ -1,11 +1,34 @@
-// The sound that follows from the patch. The charts and the speaker both go by these.
+// The sound that follows from the patch. The charts go by these, and so does the speaker unless
+// Travel is on.
+import ../rules/note { Note }
+import ../rules/orbit { Orbit }
 import ../rules/spectrum
 import ../rules/tone { Tone }
+import ../rules/travel { Stop }
 import ../rules/wave { Wave }
 import ./motion
+import ./player
+import ./stops
 import ./studio
 
-pub live orbit = studio.orbit.shrunk(motion.exhaled * F64(studio.shaping.breath) / 100.0)
+// The note and the stop that are shown.
+pub live note: Note = if studio.travels {
+  player.newest_held else player.latest_note
+} else {
+  player.latest_note
+}
+
+pub live stop: Stop = player.newest_held.map(held => motion.stop_of(held)) else studio.chosen.stop
+
+pub live orbit = orbit_at(@stop)
 pub live wave = Wave.traced(studio.flower, @orbit)
 pub live harmonics = spectrum.harmonics(@wave, studio.shaping.melt)
 pub live tone = Tone.of(@harmonics)
+
+pub live keys_are_silent =
+  @wave.is_silent() and (not studio.travels or (stops.latest?.route.is_silent() else false))
+
+pub fn orbit_at(stop: Stop) -> Orbit {
+  if studio.travels { return studio.patch.orbit_at_stop(stop) }
+  studio.orbit.shrunk(motion.exhaled * F64(studio.shaping.breath) / 100.0)
+}

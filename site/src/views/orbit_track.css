@@ -4,6 +4,7 @@
 .destination .shadow { stroke-width: 33 }
 .destination .track { stroke: var(--end); stroke-width: 17 }
 .destination ellipse { stroke-dasharray: 30 42; stroke-linecap: round }
+.passing { opacity: 0.45 }
 
 .hub, .handle { fill: var(--chosen, white); stroke: #1a1233; stroke-width: 8; stroke-linejoin: round }
 .handle { cursor: pointer }

@@ -3,7 +3,7 @@ import ../rules/geometry { nearest }
 import ../rules/orbit { Orbit }
 import ../rules/steering { Grip, stalk_length }
 
-pub type Ring = orbit | destination
+pub type Ring = orbit | destination | passing
 
 pub view Track(orbit: Orbit, ring: Ring = :orbit) {
   <g class="{ring.name}" transform="translate({orbit.x} {orbit.y}) rotate({orbit.tilt})">

@@ -10,7 +10,7 @@ import ../state/tune
 import ../state/voice
 
 pub view PlayBar() {
-  live played: List<Harmonic> = played_by(player.latest_note, voice.harmonics, speaker.sample_rate)
+  live played: List<Harmonic> = played_by(voice.note, voice.harmonics, speaker.sample_rate)
 
   <div class="play-bar">
     <button class="primary small tune" on.click={tune.toggle()}>
@@ -28,8 +28,10 @@ pub view PlayBar() {
     </label>
     if speaker.trouble is some(trouble) {
       <p class="danger" role="alert">{advice(trouble)}</p>
+    } else if voice.keys_are_silent {
+      <p class="pace">"The keys are silent until the orbit crosses a second color."</p>
     } else {
-      <p class="pace">{pace(player.latest_note, voice.wave, @played)}</p>
+      <p class="pace">{pace(voice.note, voice.wave, @played)}</p>
     }
     <div class="octave">
       <button
@@ -72,7 +74,7 @@ table advice(trouble: Trouble) -> Str {
 
 fn pace(note: Note, wave: Wave, played: [Harmonic]) -> Text {
   if wave.is_silent() {
-    return "The keys are silent until the orbit crosses a second color."
+    return "{note_name(note)} rests at this stop, which is all {wave.colors[0].name}."
   }
 
   laps = wave.laps_per_second(pitch(note)).to_fixed(1)

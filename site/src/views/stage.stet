@@ -3,6 +3,7 @@ import ../rules/geometry { rim }
 import ../state/bench
 import ../state/hands
 import ../state/motion
+import ../state/player
 import ../state/studio
 import ../state/voice
 import ./glass { Copies, Glass, Shapes }
@@ -41,12 +42,17 @@ pub view Stage() {
           }
         }
         if studio.travels {
+          for stop in Set.of(player.notes.map(note => motion.stop_of(note))) key stop {
+            <Track orbit={voice.orbit_at(stop)} ring={:passing}/>
+          }
           <Track orbit={studio.patch.orbit_at(:start)}/>
           <Track orbit={studio.patch.orbit_at(:end)} ring={:destination}/>
         } else {
           <Track orbit={voice.orbit}/>
         }
-        for note, share in motion.points key note { <Comet orbit={voice.orbit} share={share}/> }
+        for note, share in motion.points key note {
+          <Comet orbit={voice.orbit_at(motion.stop_of(note))} share={share}/>
+        }
       </svg>
     </div>
   </div>

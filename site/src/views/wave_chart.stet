@@ -33,6 +33,7 @@ pub view WaveChart() {
       }
       <polyline class="heard" points={heard_line(voice.wave, voice.tone)}/>
       for note, share in motion.points key note {
+        if motion.stop_of(note) != voice.stop { continue }
         <line class="playhead" x1={x_of(share)} x2={x_of(share)} y1="-54" y2="54"/>
       }
     </svg>
