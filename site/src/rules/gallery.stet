@@ -4,6 +4,7 @@ import ./geometry { wedge }
 import ./orbit { Orbit }
 import ./patch { Patch, Shaping }
 import ./rod { Rod }
+import ./travel { Travel }
 
 pub data Exhibit { key name: Text, patch: Patch }
 
@@ -13,6 +14,7 @@ pub const exhibits: List<Exhibit> = [
   Exhibit { name: "Poppy", patch: poppy },
   Exhibit { name: "Trillium", patch: trillium },
   Exhibit { name: "Aster", patch: aster },
+  Exhibit { name: "Zinnia", patch: zinnia },
 ]
 
 const between = wedge / 2
@@ -78,4 +80,23 @@ const aster = Patch {
   ]),
   orbit: Orbit { radius: 700, squeeze: 60, tilt: 60 },
   shaping: Shaping { breath: 35, melt: 35, attack: 20, release: 50, room: 40 },
+}
+
+// Each ring of petals is nearer in height to the glass behind it, so a note that travels inward
+// dies away as a plucked string does.
+const zinnia = Patch {
+  flower: Flower(7, :cobalt, [
+    Rod { color: :ruby, radius: 150, stretch: 150, distance: 750 },
+    Rod { color: :amber, radius: 32, stretch: 400, distance: 800, angle: between },
+    Rod { color: :aqua, radius: 680 },
+    Rod { color: :amber, radius: 125, stretch: 170, distance: 600 },
+    Rod { color: :jade, radius: 520 },
+    Rod { color: :pearl, radius: 100, stretch: 160, distance: 455 },
+    Rod { color: :ink, radius: 350 },
+    Rod { color: :pearl, radius: 68, stretch: 235, distance: 310 },
+    Rod { color: :amber, casing: :pearl, radius: 150 },
+  ]),
+  orbit: Orbit { radius: 800 },
+  shaping: Shaping { melt: 35, attack: 0, release: 45, room: 35 },
+  travel: Travel { is_on: true, end: Orbit { radius: 128 }, time: 45 },
 }

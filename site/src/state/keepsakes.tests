@@ -5,7 +5,7 @@ import ../rules/link
 
 with test_tabs
 
-fn kept_names(tab: BrowserTab) -> List<Text> { tab.texts(css(".shelf button"))[5..] }
+fn kept_names(tab: BrowserTab) -> List<Text> { tab.texts(css(".shelf button"))[6..] }
 
 test "a kept flower comes back with its orbit and voice, even after a reload" {
   tab = open_tab("/")

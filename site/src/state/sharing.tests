@@ -54,7 +54,7 @@ test "whichever part of a patch was mine, it's on the shelf once a link has take
   expect linked.is_visible("The flower that was here is now on the shelf.")
   expect "/#{shown_patch(linked)}" == friends_link.replace("#", "#v51.1229504053_")
   linked.reload()
-  expect linked.texts(css(".shelf button"))[5..] == ["No. 1"]
+  expect linked.texts(css(".shelf button"))[6..] == ["No. 1"]
   linked.click("No. 1")
   expect shown_patch(linked) == mine
 }
@@ -65,7 +65,7 @@ test "a link adds nothing to the shelf if nothing would be lost" {
   tab.type("Repeats", "9")
   tab.click("Keep")
   tab.click(each("No. 1", "Daisy"))
-  expect follow_link(tab, friends_link).texts(css(".shelf button"))[5..] == ["No. 1"]
+  expect follow_link(tab, friends_link).texts(css(".shelf button"))[6..] == ["No. 1"]
 }
 
 // A link doesn't carry the rods' ids, so removing a rod makes this one come back with others.
@@ -75,7 +75,7 @@ test "nor does a link to the flower that's already there" {
   tab.click("Edit rods")
   tab.click("Rod 1, ink")
   tab.click("Remove it")
-  expect follow_link(tab, "/#{shown_patch(tab)}").count(css(".shelf button")) == 5
+  expect follow_link(tab, "/#{shown_patch(tab)}").count(css(".shelf button")) == 6
 }
 
 test "Lotus's link is refused wherever it's cut, and leaves Daisy and the shelf as they were" {
@@ -88,7 +88,7 @@ test "Lotus's link is refused wherever it's cut, and leaves Daisy and the shelf 
   for length in 1..lotus.size {
     tab.visit("/#{lotus[..length]}")
     expect tab.is_visible("That link is damaged, so its flower couldn't be opened.")
-    expect shown_patch(tab) == daisy and tab.count(css(".shelf button")) == 5
+    expect shown_patch(tab) == daisy and tab.count(css(".shelf button")) == 6
     wait(10s)
     expect not tab.has_text(css(".toasts"), "damaged")
   }

@@ -1,6 +1,6 @@
 // Travel as it's heard. The times are in milliseconds from the first key's press.
 import math { pi, tau }
-import test_tabs { wait }
+import test_tabs { open_tab, wait }
 import ../helpers { PlayingSpeaker, eight_seconds, from_amber_to, pull, test_rate, with_end }
 import ./mixer { Levels }
 import ./speaker { Speaker }
@@ -195,4 +195,15 @@ test "each of the tune's notes makes its own trip" {
   for _ in 0..700 { wait(1ms) }
   has(440 + 80, a4, 0.582, width: 40)
   has(440 + 200, a4, 0.301, width: 40)
+}
+
+test "Zinnia is a pluck, which is loudest as it's struck and dies away under a held key" {
+  tab = open_tab("/")
+  tab.click("Zinnia")
+  wait(100ms)
+  tab.key_down("h")
+  wait(1s)
+  strengths = [20, 130, 240, 350, 440].map(at => strength(at, a4))
+  expect strengths[0] > 0.8 and strengths.is_sorted_by(it => -it)
+  expect heard(450, 1000).all(sample => sample == 0.0)
 }

@@ -22,6 +22,13 @@ pub view Help(on.close) {
       <li>"Squeeze it on a flower of six, and then of five. Only the even one still repeats."</li>
       <li>"Shrink it until it fits in one color. A flat wave is silent."</li>
     </ul>
+    <h3>"Travel"</h3>
+    <p>
+      "Travel gives the orbit a Start, which is the white ring, and an End, which is the dashed pink one. Each note sets off from Start when it's struck, passes 17 stops in all, and reaches End after Time. With Return it goes back and forth. A short Time is a pluck, as on Zinnia, and a long one is a sweep."
+    </p>
+    <p>
+      "Choose Start or End under the slice to move and shape it. They share one tilt. The charts follow the newest note that's held, and Breathe waits until Travel is off."
+    </p>
     <h3>"Keys"</h3>
     <p>
       "The row from A to ; is the white keys, and the row above is the black ones. With the focus on the keys, the arrows pick any one and Enter plays it. With the focus on the slice, the arrows move the orbit or a rod, Enter adds a rod and Delete removes one."
