@@ -1,20 +1,36 @@
 // What a note sounds like at each place on its trip.
 import ./tone { Tone, blend }
+import ./travel { last_stop }
 import ./trip { Place, stop_length }
 
 // There's a tone for each stop. A still orbit has only one, which is heard everywhere.
-pub data Route { tones: List<Tone> = [] }
+pub data Route { tones: List<Tone> = [Tone.silence()] }
+  where tones.size == 1 or tones.size == last_stop + 1
 
 pub fn Route.is_silent(self) -> Bool { @tones.all(tone => tone.is_silent()) }
+
+pub fn Route.is_still(self) -> Bool { @tones.size == 1 }
+
+// Prepares the tones that are heard within `reach` of a place.
+pub fn Route.prepare(edit self, place: Place, reach: Int, octaves: Int) {
+  claim @is_silent() == old @is_silent()
+
+  is_still = @is_still()
+  for stop, edit there in @tones {
+    if is_still or (stop * stop_length - place).abs() < reach + stop_length {
+      there.prepare(octaves)
+    }
+  }
+}
 
 // Between two stops, it fades evenly from one's wave to the other's.
 pub fn Route.height_at(self, place: Place, phase: F64, octaves: Int) -> F64 {
   claim if @is_silent() { result == 0.0 }
 
-  if @tones.is_empty() { return 0.0 }
-  stop = min(place / stop_length, @tones.size - 1)
+  if @is_still() { return @tones[0].height_at(phase, octaves) }
+  stop = place / stop_length
   height = @tones[stop].height_at(phase, octaves)
   past = place - stop * stop_length
-  if past == 0 or stop == @tones.size - 1 { return height }
+  if past == 0 { return height }
   blend(height, @tones[stop + 1].height_at(phase, octaves), F64(past) / F64(stop_length))
 }

@@ -35,7 +35,7 @@ pub fn Survey.of(plan: Plan) -> Survey {
     stop => Wave.traced(flower, stop_between(plan.start, plan.end, stop)),
   )
   Survey {
-    route: Route { tones: waves.map(wave => Tone.of(harmonics(wave, plan.melt))) },
+    route: Route { tones: waves.map(wave => Tone.unprepared(harmonics(wave, plan.melt))) },
     cycles: waves.map(wave => wave.cycles_per_lap()),
   }
 }

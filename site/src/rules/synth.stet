@@ -205,6 +205,10 @@ pub fn Synth.fill(edit self, edit block: [F32]) {
     @fade.left = @fade.length
   }
 
+  for voice in @voices {
+    voice.prepare(edit @fade, block.size * @pace.stride, @sample_rate)
+  }
+
   block.fill(0.0)
   for edit voice in @voices {
     voice.add_to(edit block, @fade, @envelope, @pace, @sample_rate)
@@ -216,6 +220,19 @@ pub fn Synth.fill(edit self, edit block: [F32]) {
 }
 
 fn Voice.is_rising(self) -> Bool { @is_held or @age < shortest_note }
+
+// Makes the tables that it will read in the next block, in which it goes no farther than `reach`.
+fn Voice.prepare(self, edit fade: Fade, reach: Int, rate: SampleRate) {
+  octaves = octaves_above(@note, rate)
+  fade.prepare(@trip.place(), reach, octaves)
+  if @wake.left == 0 { return }
+  for trace in @wake.traces { fade.prepare(trace.place, 0, octaves) }
+}
+
+fn Fade.prepare(edit self, place: Place, reach: Int, octaves: Int) {
+  @to.prepare(place, reach, octaves)
+  if @left > 0 { @from.prepare(place, reach, octaves) }
+}
 
 fn Voice.add_to(
   edit self,
@@ -236,9 +253,17 @@ fn Voice.add_to(
   octaves = octaves_above(@note, rate)
   rise: Share = min(tick / envelope.attack, 1.0)
   fall: Share = inaudible.pow(tick / envelope.release)
+
+  // A still orbit sounds the same at every place, and reading it directly takes half the time.
+  is_steady = fade.left == 0 and fade.to.is_still()
   for i in 0..block.size {
     @level = if @is_rising() { min(@level + rise, 1.0) } else { @level * fall }
-    height = @height(fade, octaves, i)
+    height = if is_steady {
+      fade.to.tones[0].height_at(@phase, octaves)
+    } else {
+      @height(fade, octaves, i)
+    }
+
     block[i] += F32(height * @level * note_volume)
     @phase += step
     @phase -= @phase.floor()

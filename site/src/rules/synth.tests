@@ -5,6 +5,7 @@ import ./orbit { Orbit }
 import ./patch { Shaping }
 import ./rod { Rod }
 import ./spectrum { bars, harmonics }
+import ./survey { Plan, Survey }
 import ./travel { last_stop, stop_between }
 import ./wave { Wave }
 
@@ -288,7 +289,15 @@ fn timed(time: travel.Time, returns: Bool = false) -> Command {
 }
 
 fn lotus_route(end: Orbit, start: Orbit = gallery.lotus.orbit) -> Route {
-  Route { tones: List.filled_by(last_stop + 1, stop => lotus_tone(stop_between(start, end, stop))) }
+  flower = gallery.lotus.flower
+  Survey.of(Plan {
+    repeats: 6,
+    ground: flower.ground,
+    rods: flower.rods(),
+    start,
+    end,
+    melt: 25,
+  }).route
 }
 
 // Its tone has faded in, and no key is down.
@@ -334,7 +343,7 @@ fn turning_route() -> Route {
   Route {
     tones: List.filled_by(last_stop + 1, stop => {
       turn = pi * F64(stop) / 16.0
-      Tone.of([Harmonic { cosine: turn.cos(), sine: turn.sin() }])
+      Tone.unprepared([Harmonic { cosine: turn.cos(), sine: turn.sin() }])
     }),
   }
 }
@@ -397,5 +406,25 @@ test "turning Travel off takes a note to Start, and it sets off when Travel is o
     synth.obey(command)
     _ = synth.listen(50)
     expect synth.stops().get(a4) == stop
+  }
+}
+
+// A table that hadn't been prepared would be a panic, which stops the sound for good.
+test "whatever happens between blocks of any size, each table is ready when it's read" (
+  moves: [(Move, Note, u16, Bool?); 12],
+) {
+  var synth = Synth(each(3_000.0, 48_000.0))
+  synth.obey_all([:route(turning_route()), timed(5, returns: true), :press(33), :press(69)])
+  for (move, note, samples, is_still) in moves {
+    synth.obey(move.command(if note < 64 { 33 } else { note }))
+    match is_still {
+      some(true) => synth.obey(:tone(turning_route().tones[0]))
+      some(false) => synth.obey(:route(turning_route()))
+      none => {}
+    }
+
+    var block = List.filled(samples % 700, F32(0.0))
+    synth.fill(edit block)
+    expect block.all(sample => sample.abs() < 1.0)
   }
 }

@@ -1,38 +1,43 @@
 // A cycle of the wave, ready to play. A harmonic that's too high for the speaker would fold back
 // as a wrong note, so there's a table for each octave, and higher notes use fewer harmonics.
-import math { tau }
 import ./color { Color }
+import ./fourier { heights_of, table_size }
 import ./spectrum { Harmonic, Percent }
 import ./wave { Wave, repeats_after }
 
-const table_size = 2048
-const sines: List<F64> = List.filled_by(table_size, i => (tau * F64(i) / F64(table_size)).sin())
+// The first table has one harmonic, and each has twice as many as the one before. A table is none
+// until it's been prepared from the harmonics' cosines and sines.
+pub data Tone { cosines: List<F64>, sines: List<F64>, tables: List<List<F64>?> }
 
-// The first table has one harmonic, and each has twice as many as the one before.
-pub data Tone { tables: List<List<F64>> }
-
-pub fn Tone.silence() -> Tone { Tone { tables: [] } }
+pub fn Tone.silence() -> Tone { Tone.unprepared([]) }
 
 pub fn Tone.is_silent(self) -> Bool { @tables.is_empty() }
+
+// Tables are large. A drag that sent those of all 17 stops would stall the audio thread.
+pub fn Tone.unprepared(harmonics: [Harmonic]) -> Tone {
+  claim result.is_silent() == harmonics.is_empty()
+
+  var tables = List<List<F64>?>()
+  while (1 << tables.size) <= harmonics.size { tables.push(none) }
+  Tone { cosines: harmonics.map(it => it.cosine), sines: harmonics.map(it => it.sine), tables }
+}
 
 pub fn Tone.of(harmonics: [Harmonic]) -> Tone {
   claim result.is_silent() == harmonics.is_empty()
 
-  var tables = List<List<F64>>(), sum = List.filled(table_size, 0.0)
-  for i, harmonic in harmonics {
-    number = i + 1
-    add_harmonic(edit sum, harmonic, number)
-    if number == (1 << tables.size) { tables.push(sum) }
-  }
-
-  Tone { tables }
+  var tone = Tone.unprepared(harmonics)
+  for octaves in 0..tone.tables.size { tone.prepare(octaves) }
+  tone
 }
 
-fn add_harmonic(edit sum: [F64], harmonic: Harmonic, number: Int) {
-  for i in 0..table_size {
-    at = i * number
-    sum[i] += harmonic.sine * sines[at % table_size]
-      + harmonic.cosine * sines[(at + table_size / 4) % table_size]
+// Makes the table that `height_at` reads, unless it's there already.
+pub fn Tone.prepare(edit self, octaves: Int) {
+  claim @tables.size == old @tables.size
+
+  if @is_silent() or octaves < 0 { return }
+  at = min(octaves, @tables.size - 1)
+  if @tables[at] is none {
+    @tables[at] = heights_of(@cosines[..1 << at], @sines[..1 << at])
   }
 }
 
@@ -42,7 +47,7 @@ pub fn Tone.height_at(self, phase: F64, octaves: Int) -> F64 {
   claim if @is_silent() { result == 0.0 }
 
   if @is_silent() or octaves < 0 { return 0.0 }
-  heights = @tables[min(octaves, @tables.size - 1)]
+  heights = @tables[min(octaves, @tables.size - 1)] else panic("a tone wasn't prepared")
   position = phase * F64(table_size)
   before = position.floor().to_int_clamped(0, table_size - 1)
   blend(heights[before], heights[(before + 1) % table_size], position - F64(before))
