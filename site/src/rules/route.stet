@@ -27,6 +27,11 @@ pub fn Route.prepare(edit self, place: Place, reach: Int, octaves: Int) {
 pub fn Route.height_at(self, place: Place, phase: F64, octaves: Int) -> F64 {
   claim if @is_silent() { result == 0.0 }
 
+  // At a stop, nothing is heard but that stop's tone.
+  claim every stop, there in @tones {
+    if place == stop * stop_length { identical(result, there.height_at(phase, octaves)) }
+  }
+
   if @is_still() { return @tones[0].height_at(phase, octaves) }
   stop = place / stop_length
   height = @tones[stop].height_at(phase, octaves)

@@ -29,6 +29,17 @@ pub data Survey { route: Route, cycles: List<Int> }
 export fn survey_in_wasm(plan: Plan) -> Survey { Survey.of(plan) }
 
 pub fn Survey.of(plan: Plan) -> Survey {
+  // Each stop has the harmonics of a still orbit there, and so is silent if that is.
+  claim result.route.tones.size == last_stop + 1
+  claim every stop in 0..=last_stop {
+    if Flower(plan.repeats, plan.ground, plan.rods) returns glass
+        and Wave.traced(glass, stop_between(plan.start, plan.end, stop)) returns still
+        and Tone.unprepared(harmonics(still, plan.melt)) returns expected {
+      identical(result.route.tones[stop], expected)
+        and result.route.tones[stop].is_silent() == still.is_silent()
+    }
+  }
+
   flower = Flower(plan.repeats, plan.ground, plan.rods)
   waves = List.filled_by(
     last_stop + 1,

@@ -82,7 +82,7 @@ pub type Synth {
 
 // Its length, and what's left of that, are in samples.
 type Fade { from: Route = Route {}, to: Route = Route {}, length: Size, left: Size = 0 }
-  claim @left <= @length
+  claim @left <= @length and @length >= 1
 
 pub fn Synth.new(sample_rate: SampleRate) -> Synth {
   Synth { sample_rate, fade: Fade { length: nearest(sample_rate * crossfade) } }
@@ -106,7 +106,33 @@ pub fn Synth.obey_all(edit self, commands: [Command]) {
   }
 }
 
+// Whether a command is about another note than this one.
+spec fn is_for_another(command: Command, note: Note) -> Bool {
+  match command {
+    :press(named) | :release(named) | :set_off(named) | :park(named, _) => named != note
+    else => false
+  }
+}
+
 fn Synth.obey(edit self, take command: Command) {
+  claim every i, was in old @voices {
+    if is_for_another(old command, was.note) { identical(@voices[i], was) and @pace == old @pace }
+  }
+
+  // Nor does a note move when its tone, its Time or its Return changes, or when it's let go.
+  spec keeps_place = match old command {
+    :press(_) | :set_off(_) | :park(_, _) => false
+    :travel(settings) => settings.is_on
+    else => true
+  }
+
+  claim every i, was in old @voices { not keeps_place or @voices[i].trip == was.trip }
+
+  // A note that's struck is at Start.
+  claim if old command is :press(note) {
+    any voice in @voices { voice.note == note and voice.trip == Trip() }
+  }
+
   match take command {
     :press(note) => @press(note)
     :release(note) => for edit voice in @voices {
@@ -193,6 +219,14 @@ pub fn Synth.fill(edit self, edit block: [F32]) {
     }
   }
 
+  // Where a note gets to depends only on where it was, the pace and the samples that have gone by.
+  claim @pace == old @pace
+  claim every now in @voices {
+    any was in old @voices {
+      was.note == now.note and now.trip == was.trip.after(block.size, @pace)
+    }
+  }
+
   // Each block brings the newest tone nearer, and once a silent one has arrived there's no sound.
   claim @is_hushed() == old @is_hushed()
   claim @lag(block.size) <= max(old @lag(block.size) - block.size, 0)
@@ -243,6 +277,7 @@ fn Voice.add_to(
   rate: SampleRate,
 ) {
   claim @note == old @note and @is_held == old @is_held
+  claim @trip == (old @trip).after(block.size, pace)
   claim identical(@phase, phase_after(old @phase, block.size, pitch(@note), rate))
   claim if fade.left == 0 and fade.to.is_silent() {
     every i in 0..block.size { (old block)[i] != 0.0 or block[i] == 0.0 }
@@ -257,6 +292,10 @@ fn Voice.add_to(
   // A still orbit sounds the same at every place, and reading it directly takes half the time.
   is_steady = fade.left == 0 and fade.to.is_still()
   for i in 0..block.size {
+    invariant if fade.left == 0 and fade.to.is_silent() {
+      every j in 0..block.size { (old block)[j] != 0.0 or block[j] == 0.0 }
+    }
+
     @level = if @is_rising() { min(@level + rise, 1.0) } else { @level * fall }
     height = if is_steady {
       fade.to.tones[0].height_at(@phase, octaves)
@@ -264,6 +303,7 @@ fn Voice.add_to(
       @height(fade, octaves, i)
     }
 
+    prove if fade.left == 0 and fade.to.is_silent() { height == 0.0 }
     block[i] += F32(height * @level * note_volume)
     @phase += step
     @phase -= @phase.floor()
@@ -274,6 +314,8 @@ fn Voice.add_to(
 }
 
 fn Voice.height(self, fade: Fade, octaves: Int, samples_on: Size) -> F64 {
+  claim if fade.left == 0 and fade.to.is_silent() { result == 0.0 }
+
   height = fade.height_at(@trip.place(), @phase, octaves, samples_on)
   if @wake.left == 0 { return height }
   var behind = 0.0
