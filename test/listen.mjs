@@ -12,9 +12,12 @@ import { setTimeout as sleep } from "node:timers/promises"
 
 const types = { ".html": "text/html", ".js": "text/javascript", ".mjs": "text/javascript", ".wasm": "application/wasm" }
 
+// A check can make some of the site's files fail to load.
+let isMissing = url => false
+
 const server = createServer(async (request, response) => {
   const file = join(process.env.SITE, request.url === "/" ? "index.html" : request.url)
-  const body = await readFile(file).catch(() => null)
+  const body = isMissing(request.url) ? null : await readFile(file).catch(() => null)
   response.writeHead(body ? 200 : 404, { "content-type": types[extname(file)] ?? "text/plain" })
   response.end(body)
 }).listen(0, "127.0.0.1")
@@ -31,7 +34,7 @@ const flags = [
 if (process.getuid() === 0) flags.push("--no-sandbox")
 const chromium = spawn(process.env.CHROME_PATH || "chromium", flags, {
   stdio: ["ignore", "ignore", "ignore", "pipe", "pipe"],
-  timeout: 240_000,
+  timeout: 400_000,
 })
 const exited = once(chromium, "exit").finally(() => server.close())
 
@@ -285,6 +288,80 @@ async function orbitOnAnOutline() {
   await hear("it sounds once the orbit crosses the outline", sound => !isSilent(sound))
 }
 
+const click = words => evaluate(`[...document.querySelectorAll("button, label")]
+  .find(control => control.innerText.trim() === "${words}").click()`)
+
+// As one A4 sounds with Volume at 80.
+const hasStrengths = (first, second) => sound =>
+  isAbout(loudnessAt(sound, 440), 0.128 * first) && isAbout(loudnessAt(sound, 880), 0.128 * second)
+
+const isAtLotusEnd = hasStrengths(0.301, 0.182)
+
+async function travelByTheSound() {
+  await slide("Room", 0)
+  await keyA4("keyDown")
+  await hear("A4 is still", hasStrengths(0.854, 0.207))
+
+  // A hidden tab gets no frames.
+  await evaluate(`window.missedFrames = []; window.realFrame = requestAnimationFrame
+    window.requestAnimationFrame = draw => window.missedFrames.push(draw)`)
+  const start = await evaluate("audio.currentTime")
+  await click("Travel")
+  const { time: end } = await hear("with no frames, it travels to End", isAtLotusEnd)
+  assert(end - start > 1, `the trip took only ${end - start} s`)
+  await evaluate(`window.requestAnimationFrame = realFrame; for (const draw of missedFrames) realFrame(draw)`)
+  await eventually("it's then drawn there", `document.querySelector(".passing .track")?.getAttribute("ry")`, size => size === "240")
+  await click("Travel")
+  await hear("with Travel off, it's back at Start", hasStrengths(0.854, 0.207))
+}
+
+// Daisy off center is the slowest in the gallery. A busy machine can only make it seem slower, so
+// the best try counts.
+async function changeReachesANote() {
+  for (const words of ["Daisy", "Travel", "End"]) await click(words)
+  for (const [label, value] of [["Room", 0], ["Time", 5]]) await slide(label, value)
+  await evaluate(`document.querySelector(".surface").focus()`)
+  await strike("keyDown", "ArrowRight", "ArrowRight")
+  await keyA4("keyDown")
+  let delay = Infinity
+  for (let tries = 0; tries < 20 && delay >= 0.1; tries++) {
+    await slide("Size", 400)
+    await hear("the note sounds at End", ({ left }) => left[0] !== 0 && left.at(-1) !== 0)
+    const start = await evaluate("audio.currentTime")
+    await slide("Size", 20)
+    const { left, time, rate } = await hear("End is moved into one color", sound => sound.left.at(-1) === 0)
+    delay = time - (left.length - left.findLastIndex(sample => sample !== 0)) / rate - start
+  }
+  assert(delay < 0.1, `the change took ${delay} s`)
+}
+
+// It has 40 thin rods and 12 repeats, and both ends are off center.
+async function everyKeyOnTheHeaviestTrip() {
+  const rods = Array.from({ length: 40 }, (_, i) => `${1 + i % 6}.${(i + 3) % 7}.15.400.${440 + 8 * i}.${1777 * i % 7200}`)
+  await open(`12.0_150.0.600.0.0_0.25.10.35.30_${rods.join("_")}`)
+  await says("the heavy flower opens", "C4 is 261.6 Hz")
+  for (const words of ["Travel", "Return"]) await click(words)
+  await slide("Time", 5)
+  for (const letter of "czz") await key("keyDown", letter)
+  for (const letter of "awsedftgyhujkolpxx".repeat(3)) await key("keyDown", letter)
+  await hear("48 notes go back and forth", sound => sound.left.every(sample => sample !== 0))
+  for (let size = 500; size < 700; size += 10) {
+    await slide("Size", size)
+    const { left } = await evaluate("listen()")
+    assert(!left.some((sample, i) => sample === 0 && left[i + 1] === 0), "the sound had a gap")
+  }
+  assert(await evaluate("peak") <= 1)
+}
+
+async function travelWithoutItsWorker() {
+  isMissing = url => url.includes("worker") || url.endsWith(".wasm")
+  await slide("Room", 0)
+  await click("Travel")
+  await keyA4("keyDown")
+  await hear("a note travels even if the worker can't be loaded", isAtLotusEnd)
+  isMissing = url => false
+}
+
 const warning = `document.querySelector(".play-bar [role=alert]")?.innerText ?? ""`
 
 const warns = (what, message) => eventually(what, warning, text => text === message)
@@ -375,6 +452,10 @@ const checks = [
   bigChord,
   everyKeyOnTheLoudestGlass,
   orbitOnAnOutline,
+  travelByTheSound,
+  changeReachesANote,
+  everyKeyOnTheHeaviestTrip,
+  travelWithoutItsWorker,
   withoutWebAudio,
   withoutAudioThread,
   interruptedByACall,
