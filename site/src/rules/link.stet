@@ -1,6 +1,7 @@
 // A patch as text that's short enough for a link. It's rows of numbers: one for the flower, one for
 // the orbit, one for the shaping, and then one for each rod. If Travel has been touched, a "t" and
-// its row come last. A seal in front has their size and their checksum. Older links have no seal.
+// its row come next, and if Body isn't 0, a "b" and its number come last. A seal in front has their
+// size and their checksum. Older links have no seal.
 import crc { crc32 }
 import ./color { Color }
 import ./flower { Flower, most_rods }
@@ -20,7 +21,7 @@ pub fn patch_of(code: Str) -> Patch? {
   if not code.starts_with("v") { return patch_in(code) }
   (seal, rest) = code.cut('_')
   rows = try rest
-  if seal == seal_of(rows) { patch_with_travel_in(rows) } else { none }
+  if seal == seal_of(rows) { patch_with_body_in(rows) } else { none }
 }
 
 fn sealed(rows: Str) -> Text { "{seal_of(rows)}_{rows}" }
@@ -63,8 +64,10 @@ fn rows_of(shared: Patch) -> Text {
     [shaping.breath, shaping.melt, shaping.attack, shaping.release, shaping.room],
   ]
   for layer in glass.layers { rows.push(row_of(layer.rod)) }
-  text = rows.map(row => text_of(row)).join("_")
-  if shared.travel == Travel {} { text } else { "{text}t{text_of(travel_row(shared.travel))}" }
+  var text = rows.map(row => text_of(row)).join("_")
+  if shared.travel != Travel {} { text.add("t{text_of(travel_row(shared.travel))}") }
+  if shaping.body != 0 { text.add("b{shaping.body}") }
+  text
 }
 
 fn text_of(row: [Int]) -> Text { row.map(number => "{number}").join(".") }
@@ -78,6 +81,13 @@ fn travel_row(trip: Travel) -> List<Int> {
 fn row_of(rod: Rod) -> List<Int> {
   casing = rod.casing.map(color => Int(color)) else no_casing
   [Int(rod.color), casing, rod.radius, rod.stretch, rod.distance, rod.angle]
+}
+
+fn patch_with_body_in(text: Str) -> Patch? {
+  (rows, rest) = text.cut('b')
+  var shared = try patch_with_travel_in(rows)
+  if rest is some(number) { shared.shaping.body = try Percent.of(try number.to_int()) }
+  shared
 }
 
 fn patch_with_travel_in(text: Str) -> Patch? {

@@ -42,6 +42,19 @@ test "so does one with Travel" {
     == Travel { is_on: true, end: Orbit { x: 160, y: -70, radius: 480, squeeze: 32 }, time: 250 }
 }
 
+test "and one with Body, with or without Travel" {
+  rows = sample + each("", "t1.250.0.160.-70.480.32")
+  var expected = patch_of(sealed(rows)) else panic("the sample was refused")
+  expect expected.shaping.body == 0 and code_of(expected) == sealed(rows)
+  expected.shaping.body = 50
+  expect patch_of(sealed("{rows}b50")) == expected and code_of(expected) == sealed("{rows}b50")
+}
+
+test "Body is refused if it's out of range, or has no seal" {
+  expect patch_of(sealed("{sample}b{each("", "-1", "101", "5.5", "5b5")}")) is none
+  expect patch_of("{sample}b50") is none
+}
+
 test "Travel that breaks its rules is refused, even with a good seal" {
   row = each(
     "",

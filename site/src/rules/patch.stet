@@ -40,6 +40,7 @@ pub fn Patch.set_orbit(edit self, terminus: Terminus, orbit: Orbit) {
 pub data Shaping is Json {
   breath: Percent = 0,
   melt: Percent = 25,
+  body: Percent = 0,
   attack: Percent = 10,
   release: Percent = 35,
   room: Percent = 30,
