@@ -86,6 +86,11 @@ main {
 .pair > button { margin-top: 0.25rem }
 .pair { display: grid; grid-template-columns: 1fr 1fr; gap: 0.5rem 0.8rem }
 
+/* The Voice panel has a row of three and a row of two, which leaves the charts their height. */
+.sliders { display: grid; grid-template-columns: repeat(6, 1fr); gap: 0.5rem 0.8rem }
+.sliders > * { grid-column: span 3 }
+.sliders > :nth-child(-n + 3) { grid-column: span 2 }
+
 .layers { gap: 0.15rem }
 .layers > li { gap: 0; padding: 0; background: var(--well) }
 
@@ -119,4 +124,6 @@ main {
   .instrument > header { flex-wrap: wrap; row-gap: 0.4rem }
   h1 { flex-basis: calc(100% - 11.5rem); padding: 0; font-size: 1.5rem; white-space: nowrap }
   main { grid-template: "stage" auto "tools" auto "readouts" auto / minmax(0, 1fr); gap: 0.6rem }
+  .sliders > :nth-child(-n + 2) { grid-column: span 3 }
+  .sliders > :nth-child(3) { grid-column: span 6 }
 }

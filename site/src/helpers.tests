@@ -1,4 +1,5 @@
 // Ways to read the page back, which the page tests share.
+import math { pi, tau }
 import test_tabs { BrowserTab, css, open_tab, wait }
 import ./rules/note { Note, note_name }
 import ./rules/synth { Command, Synth }
@@ -6,6 +7,9 @@ import ./rules/tone { Tone }
 import ./rules/travel { Stop }
 import ./state/mixer { Levels }
 import ./state/speaker { Speaker }
+
+// This only tells `heard` which fake has the recording. Each test provides its own.
+with Speaker = PlayingSpeaker {}
 
 pub data FakeSpeaker {}
 
@@ -47,6 +51,29 @@ fn PlayingSpeaker.catch_up(edit self) {
     @synth.fill(edit block)
     @recording.extend(block)
   }
+}
+
+// What a PlayingSpeaker has played. The times are in milliseconds from the first key's press.
+pub fn heard(from: Int, to: Int) -> List<F32> {
+  Speaker.mix(Levels {})  // This brings the recording up to date.
+  Speaker.recording[from * test_rate / 1000..to * test_rate / 1000]
+}
+
+// Measured over `width` around that time. A chord needs longer, to tell its notes apart.
+pub fn strength(at: Int, hertz: F64, width: Int = 10) -> F64 {
+  samples = heard(at - width, at + width)[width * 24..width * 64]
+  var cosine = 0.0, sine = 0.0
+  for i, sample in samples {
+    faded = F64(sample) * (pi * F64(i) / F64(samples.size)).sin().powi(2)
+    cosine += faded * (tau * hertz * F64(i) / F64(test_rate)).cos()
+    sine += faded * (tau * hertz * F64(i) / F64(test_rate)).sin()
+  }
+
+  4.0 * cosine.hypot(sine) / F64(samples.size) / 0.2
+}
+
+pub fn has(at: Int, hertz: F64, expected: F64, width: Int = 10) {
+  expect strength(at, hertz, width: width).is_near(expected, 0.004)
 }
 
 // The notes that the speaker has been told to play, and not yet to stop.

@@ -187,7 +187,7 @@ test "the voice's sliders reach the speaker, and say what they've set" {
     tab.type(label, position)
   }
 
-  expect tab.texts(css("[aria-label=Voice] .reading")) == ["80%", "60%", "1.5 s", "780 ms"]
+  expect tab.texts(css("[aria-label=Voice] .reading")) == ["80%", "0%", "60%", "1.5 s", "780 ms"]
   expect heard_tone() != unmelted
   expect Speaker.mix.calls.last()?.args.levels == Levels { room: 0.6, volume: 0.25 }
   some(:envelope(sent)) = Speaker.send.calls.last()?.args.command else panic("no envelope was sent")

@@ -1,36 +1,14 @@
 // Travel as it's heard. The times are in milliseconds from the first key's press.
-import math { pi, tau }
 import test_tabs { open_tab, wait }
-import ../helpers { PlayingSpeaker, eight_seconds, from_amber_to, pull, test_rate, with_end }
-import ./mixer { Levels }
+import ../helpers {
+  PlayingSpeaker, eight_seconds, from_amber_to, has, heard, pull, strength, with_end,
+}
 import ./speaker { Speaker }
 
 with test_tabs, Speaker = PlayingSpeaker {}
 
 const a4 = 440.0
 const c5 = 523.251
-
-fn heard(from: Int, to: Int) -> List<F32> {
-  Speaker.mix(Levels {})  // This brings the recording up to date.
-  Speaker.recording[from * test_rate / 1000..to * test_rate / 1000]
-}
-
-// Measured over `width` around that time. A chord needs longer, to tell its notes apart.
-fn strength(at: Int, hertz: F64, width: Int = 10) -> F64 {
-  samples = heard(at - width, at + width)[width * 24..width * 64]
-  var cosine = 0.0, sine = 0.0
-  for i, sample in samples {
-    faded = F64(sample) * (pi * F64(i) / F64(samples.size)).sin().powi(2)
-    cosine += faded * (tau * hertz * F64(i) / F64(test_rate)).cos()
-    sine += faded * (tau * hertz * F64(i) / F64(test_rate)).sin()
-  }
-
-  4.0 * cosine.hypot(sine) / F64(samples.size) / 0.2
-}
-
-fn has(at: Int, hertz: F64, expected: F64, width: Int = 10) {
-  expect strength(at, hertz, width: width).is_near(expected, 0.004)
-}
 
 test "a note goes from Start to End in a second, and again when it's struck as it fades" {
   tab = with_end([])

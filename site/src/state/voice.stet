@@ -1,5 +1,6 @@
 // The sound that follows from the patch. The charts go by these, and so does the speaker unless
 // Travel is on.
+import ../rules/body { with_body }
 import ../rules/note { Note }
 import ../rules/orbit { Orbit }
 import ../rules/spectrum
@@ -22,7 +23,7 @@ pub live stop: Stop = player.newest_held.map(held => motion.stop_of(held)) else 
 
 pub live orbit = orbit_at(@stop)
 pub live wave = Wave.traced(studio.flower, @orbit)
-pub live harmonics = spectrum.harmonics(@wave, studio.shaping.melt)
+pub live harmonics = with_body(spectrum.harmonics(@wave, studio.shaping.melt), studio.shaping.body)
 pub live tone = Tone.of(@harmonics)
 
 pub live keys_are_silent =

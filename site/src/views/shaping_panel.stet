@@ -8,12 +8,18 @@ pub view ShapingPanel() {
 
   <section class="panel" aria-label="Voice">
     <header><h2>"Voice"</h2><p>"Melt rounds the wave's corners"</p></header>
-    <div class="pair">
+    <div class="sliders">
       <Slider
         label="Melt"
         position={@now.melt}
         reading="{@now.melt}%"
         on.slide={studio.adjust_shaping(Shaping { ..@now, melt: value })}
+      />
+      <Slider
+        label="Body"
+        position={@now.body}
+        reading="{@now.body}%"
+        on.slide={studio.adjust_shaping(Shaping { ..@now, body: value })}
       />
       <Slider
         label="Room"
