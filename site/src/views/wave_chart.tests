@@ -1,3 +1,4 @@
+import math { tau }
 import test_tabs { BrowserTab, css, open_tab }
 import ../helpers { attributes, drawn_orbit, lap_summary }
 import ../rules/color { Color }
@@ -49,4 +50,35 @@ test "the blocks and the cycles' marks are where the orbit meets them" {
   starts = attributes(tab, ".bands rect", "x").filter_map(x => x.to_float())
   expect starts[0] == 0.0 and starts[1].is_near(12.9, 0.1) and starts[6].is_near(47.1, 0.1)
   expect tab.attribute(css(".bands + .cycle-mark"), "x1") == "60"
+}
+
+// A strength of 1 is three levels, of 14 each.
+fn drawn_strength(tab: BrowserTab, ripples: Int) -> Text {
+  var cosine = 0.0, sine = 0.0
+  for i, height in line_heights(tab)[..720] {
+    cosine += height * (tau * F64(ripples * i) / 720.0).cos()
+    sine += height * (tau * F64(ripples * i) / 720.0).sin()
+  }
+
+  (cosine.hypot(sine) / 360.0 / 42.0).to_fixed(3)
+}
+
+test "the white line has Body in it" {
+  tab = open_tab("/")
+  tab.type("Squeeze", "2")
+  expect [2, 4, 6].map(ripples => drawn_strength(tab, ripples)) == ["0.011", "0.031", "0.830"]
+  tab.type("Body", "50")
+  expect [2, 4, 6].map(ripples => drawn_strength(tab, ripples)) == ["0.500", "0.031", "0.830"]
+}
+
+test "the chart is flattened only when the line wouldn't fit, and the blocks go with it" {
+  tab = open_tab("/")
+  tab.type("Squeeze", "2")
+  expect tab.attribute(css(".heard"), "transform") == "scale(1 1)"
+  tab.type("Body", "100")
+  expect tab.attribute(css(".bands"), "transform") == tab.attribute(css(".heard"), "transform")
+  chart = tab.bounding_box(css("[aria-label='One lap'] svg"))
+  line = tab.bounding_box(css(".heard"))
+  expect line.y >= chart.y - 1.0 and line.y + line.height <= chart.y + chart.height + 1.0
+  expect line.height > 0.7 * chart.height
 }
