@@ -1,5 +1,6 @@
 // Finds the sound at each of the stops. A worker runs this as Wasm, which takes a third of the
 // time.
+import ./body { with_body }
 import ./color { Color }
 import ./flower { Flower }
 import ./geometry { Repeats }
@@ -20,6 +21,7 @@ pub data Plan {
   start: Orbit,
   end: Orbit,
   melt: Percent,
+  body: Percent,
 }
 
 // `cycles` has the cycles in each stop's lap.
@@ -34,7 +36,7 @@ pub fn Survey.of(plan: Plan) -> Survey {
   claim every stop in 0..=last_stop {
     if Flower(plan.repeats, plan.ground, plan.rods) returns glass
         and Wave.traced(glass, stop_between(plan.start, plan.end, stop)) returns still
-        and Tone.unprepared(harmonics(still, plan.melt)) returns expected {
+        and Tone.unprepared(with_body(harmonics(still, plan.melt), plan.body)) returns expected {
       identical(result.route.tones[stop], expected)
         and result.route.tones[stop].is_silent() == still.is_silent()
     }
@@ -45,8 +47,9 @@ pub fn Survey.of(plan: Plan) -> Survey {
     last_stop + 1,
     stop => Wave.traced(flower, stop_between(plan.start, plan.end, stop)),
   )
+  bare = waves.map(wave => harmonics(wave, plan.melt))
   Survey {
-    route: Route { tones: waves.map(wave => Tone.unprepared(harmonics(wave, plan.melt))) },
+    route: Route { tones: bare.map(all => Tone.unprepared(with_body(all, plan.body))) },
     cycles: waves.map(wave => wave.cycles_per_lap()),
   }
 }

@@ -1,4 +1,5 @@
 import math { pi, tau }
+import ./body { with_body }
 import ./flower { Flower }
 import ./gallery
 import ./orbit { Orbit }
@@ -280,15 +281,15 @@ test "the harmonics that a note is said to play are those that are heard" {
   }
 }
 
-fn lotus_tone(orbit: Orbit) -> Tone {
-  Tone.of(harmonics(Wave.traced(gallery.lotus.flower, orbit), 25))
+fn lotus_tone(orbit: Orbit, body: Percent = 0) -> Tone {
+  Tone.of(with_body(harmonics(Wave.traced(gallery.lotus.flower, orbit), 25), body))
 }
 
 fn timed(time: travel.Time, returns: Bool = false) -> Command {
   :travel(Travel { time, returns }.switched(true, gallery.lotus.orbit))
 }
 
-fn lotus_route(end: Orbit, start: Orbit = gallery.lotus.orbit) -> Route {
+fn lotus_route(end: Orbit, start: Orbit = gallery.lotus.orbit, body: Percent = 0) -> Route {
   flower = gallery.lotus.flower
   Survey.of(Plan {
     repeats: 6,
@@ -297,6 +298,7 @@ fn lotus_route(end: Orbit, start: Orbit = gallery.lotus.orbit) -> Route {
     start,
     end,
     melt: 25,
+    body,
   }).route
 }
 
@@ -311,10 +313,11 @@ fn ready(commands: [Command]) -> Synth {
 test "a note at a stop makes just the samples that a still orbit there does" {
   (start, end) =
     (Orbit { radius: 80 }, Orbit { x: each(0, 160), radius: 800, squeeze: each(0, 32) })
-  route = lotus_route(end, start: start)
+  body = each(0, 50)
+  route = lotus_route(end, start: start, body: body)
   for stop in 0..=last_stop {
     var parked = ready([:route(route), timed(5, returns: true)])
-    var still = ready([:tone(lotus_tone(stop_between(start, end, stop)))])
+    var still = ready([:tone(lotus_tone(stop_between(start, end, stop), body: body))])
     parked.obey_all([:press(a4), :park(a4, stop)])
     still.obey(:press(a4))
     expect parked.listen(30) == still.listen(30)

@@ -11,6 +11,7 @@ live plan = Plan {
   start: studio.patch.orbit_at(:start),
   end: studio.patch.orbit_at(:end),
   melt: studio.shaping.melt,
+  body: studio.shaping.body,
 }
 
 // It's none while Travel is off, and is a moment behind the patch.

@@ -127,6 +127,27 @@ test "a change to the glass or to Melt reaches a note on its way" {
   expect heard(1300, 1400).all(sample => sample == 0.0)
 }
 
+test "each stop gets Body, and a change to it reaches a note within a tenth of a second" {
+  tab = with_end([("Size", "800"), ("Body", "50")])
+  tab.key_down("h")
+  wait(2s)
+  tab.type("Body", "0")
+  wait(200ms)
+  has(500, a4, 0.676)
+  for at in [1005, 1500, 1990] { has(at, a4, 0.5) }
+  has(2095, a4, 0.176)
+}
+
+test "with Body, a stop that's within one color is still silent" {
+  tab = from_amber_to("976")
+  tab.type("Body", "100")
+  wait(100ms)
+  tab.key_down("h")
+  wait(2s)
+  has(500, a4, 1.0)
+  expect heard(1000, 2000).all(sample => sample == 0.0)
+}
+
 test "a note travels on in a hidden tab" {
   tab = with_end([])
   tab.click("Hold")
