@@ -45,3 +45,38 @@ test "the tone stays steady as a thin orbit shrinks" {
     expect (filled(bare, 50) - filled(pitches[0], 50)).strength() < 0.02
   }
 }
+
+fn pitch_of(parts: [i8; 2], body: Percent) -> Pitch {
+  Pitch.of([Harmonic { cosine: F64(parts[0]) / 128.0, sine: F64(parts[1]) / 128.0 }], body)
+}
+
+// Follows the pitch from one stop to the next, in a thousand steps.
+fn is_kept_up(from: Pitch, to: Pitch, body: Percent) {
+  var last = from.full
+  for step in 0..=1000 {
+    share = F64(step) / 1000.0
+    bare = from.bare * (1.0 - share) + to.bare * share
+    faded = from.full * (1.0 - share) + to.full * share
+    heard = faded + top_up(from, to, share)
+    strongest = max(faded.strength(), max(bare.strength(), F64(body) / 100.0))
+    expect heard.strength().is_near(strongest, 1e-9) and (heard - last).strength() < 0.01
+    last = heard
+  }
+
+  expect (last - to.full).strength() < 1e-9
+}
+
+test "between two stops the pitch is never weaker than Body or than without it, and never jumps" (
+  from: [i8; 2],
+  to: [i8; 2],
+  body: Percent,
+) {
+  is_kept_up(pitch_of(from, body), pitch_of(to, body), body)
+}
+
+test "that's so even if the two are the same, or exactly opposite" {
+  from: [i8; 2] = each([0, 0], [0, -32], [0, -110], [110, 0])
+  to: [i8; 2] = each([0, 0], [0, 110], [-110, 0])
+  body = each(1, 50, 100)
+  is_kept_up(pitch_of(from, body), pitch_of(to, body), body)
+}

@@ -1,11 +1,15 @@
 // What a note sounds like at each place on its trip.
+import math { tau }
+import ./body { Pitch, top_up }
 import ./tone { Tone, blend }
 import ./travel { last_stop }
 import ./trip { Place, stop_length }
 
-// There's a tone for each stop. A still orbit has only one, which is heard everywhere.
-pub data Route { tones: List<Tone> = [Tone.silence()] }
-  where tones.size == 1 or tones.size == last_stop + 1
+// There's a tone for each stop. A still orbit has only one, which is heard everywhere. With Body,
+// a trip has each stop's pitch too.
+pub data Route { tones: List<Tone> = [Tone.silence()], pitches: List<Pitch> = [] }
+  where (tones.size == 1 or tones.size == last_stop + 1)
+    and (pitches.is_empty() or pitches.size == tones.size)
 
 pub fn Route.is_silent(self) -> Bool { @tones.all(tone => tone.is_silent()) }
 
@@ -23,7 +27,7 @@ pub fn Route.prepare(edit self, place: Place, reach: Int, octaves: Int) {
   }
 }
 
-// Between two stops, it fades evenly from one's wave to the other's.
+// Between two stops, it fades evenly from one's wave to the other's, and Body keeps its pitch up.
 pub fn Route.height_at(self, place: Place, phase: F64, octaves: Int) -> F64 {
   claim if @is_silent() { result == 0.0 }
 
@@ -37,5 +41,10 @@ pub fn Route.height_at(self, place: Place, phase: F64, octaves: Int) -> F64 {
   height = @tones[stop].height_at(phase, octaves)
   past = place - stop * stop_length
   if past == 0 { return height }
-  blend(height, @tones[stop + 1].height_at(phase, octaves), F64(past) / F64(stop_length))
+  share = F64(past) / F64(stop_length)
+  faded = blend(height, @tones[stop + 1].height_at(phase, octaves), share)
+  if @pitches.is_empty() or octaves < 0 { return faded }
+  if @tones[stop].is_silent() or @tones[stop + 1].is_silent() { return faded }
+  added = top_up(@pitches[stop], @pitches[stop + 1], share)
+  faded + added.cosine * (tau * phase).cos() + added.sine * (tau * phase).sin()
 }

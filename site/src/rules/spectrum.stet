@@ -15,7 +15,7 @@ pub type Percent = Int where 0 <= it <= 100
 pub data Harmonic { cosine: F64 = 0.0, sine: F64 = 0.0 }
 pub Harmonic is vector
 
-pub fn Harmonic.strength(self) -> F64 { @cosine.hypot(@sine) }
+pub fn Harmonic.strength(self) -> F64 { (@cosine * @cosine + @sine * @sine).sqrt() }
 
 // The harmonics of one cycle, starting with the key's own pitch. The wave's average height is left
 // out, since it can't be heard and would thump as a note began.

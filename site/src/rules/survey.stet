@@ -1,6 +1,6 @@
 // Finds the sound at each of the stops. A worker runs this as Wasm, which takes a third of the
 // time.
-import ./body { with_body }
+import ./body { Pitch, with_body }
 import ./color { Color }
 import ./flower { Flower }
 import ./geometry { Repeats }
@@ -49,7 +49,10 @@ pub fn Survey.of(plan: Plan) -> Survey {
   )
   bare = waves.map(wave => harmonics(wave, plan.melt))
   Survey {
-    route: Route { tones: bare.map(all => Tone.unprepared(with_body(all, plan.body))) },
+    route: Route {
+      tones: bare.map(all => Tone.unprepared(with_body(all, plan.body))),
+      pitches: if plan.body == 0 { [] } else { bare.map(all => Pitch.of(all, plan.body)) },
+    },
     cycles: waves.map(wave => wave.cycles_per_lap()),
   }
 }

@@ -8,6 +8,7 @@ import ./rod { Rod }
 import ./spectrum { bars, harmonics }
 import ./survey { Plan, Survey }
 import ./travel { last_stop, stop_between }
+import ./trip { stop_length }
 import ./wave { Wave }
 
 const rate = 48_000
@@ -339,6 +340,45 @@ test "between two stops, a note fades evenly from one's wave to the other's" {
     (from, to) = (stills[min(i / 480, 16)][i], stills[min(i / 480 + 1, 16)][i])
     expect (sample - (from + (to - from) * F32(i % 480) / 480.0)).abs() < 1e-6
   }
+}
+
+// One harmonic of the wave that a note with four octaves of overtones has at a place.
+fn harmonic_at(edit route: Route, place: Place, number: Int) -> Harmonic {
+  route.prepare(place, 0, 4)
+  var sum = Harmonic {}
+  for i in 0..64 {
+    angle = tau * F64(number * i) / 64.0
+    height = route.height_at(place, F64(i) / 64.0, 4)
+    sum += Harmonic { cosine: angle.cos(), sine: angle.sin() } * height
+  }
+
+  sum / 32.0
+}
+
+// Tilted by 15 or 45 degrees, Start's pitch is a plain sine, or just the opposite of one.
+test "nowhere on a trip does Body weaken the key's pitch, or change another overtone" {
+  start = Orbit { radius: 480, tilt: each(0, 15, 45) }
+  end = Orbit { ..start, x: each(0, 160), squeeze: 32 }
+  body = each(5, 50, 100)
+  var bare = lotus_route(end, start: start), full = lotus_route(end, start: start, body: body)
+  for place in 0..=last_stop * stop_length by stop_length / 8 {
+    least = max(harmonic_at(edit bare, place, 1).strength(), F64(body) / 100.0)
+    expect harmonic_at(edit full, place, 1).strength() >= least - 1e-9
+    for number in [0, 2, 3, 6, 16] {
+      was = harmonic_at(edit bare, place, number)
+      expect (harmonic_at(edit full, place, number) - was).strength() < 1e-9
+    }
+  }
+}
+
+test "Body doesn't sound a note that's too high for the sample rate" {
+  var synth = Synth(3_000.0)
+  synth.obey_all([
+    :route(lotus_route(Orbit { radius: 480, squeeze: 32 }, body: 100)),
+    timed(100),
+    :press(93),
+  ])
+  expect synth.listen(50).all(sample => sample == 0.0)
 }
 
 // Each stop is the first harmonic alone, turned a little further, so End is Start upside down.

@@ -138,6 +138,15 @@ test "each stop gets Body, and a change to it reaches a note within a tenth of a
   has(2095, a4, 0.176)
 }
 
+test "Body keeps the pitch up between two stops whose pitches would cancel" {
+  tilt = ("Tilt", each("0", "15", "45"))
+  tab = with_end([("Size", "480"), ("Squeeze", "32"), tilt, eight_seconds, ("Body", "50")])
+  tab.key_down("h")
+  wait(1100ms)
+  for at in 20..=1000 by 10 { expect strength(at, a4) > 0.496 }
+  has(500, a4, 0.5)
+}
+
 test "with Body, a stop that's within one color is still silent" {
   tab = from_amber_to("976")
   tab.type("Body", "100")
