@@ -36,6 +36,17 @@ pub fn Route.height_at(self, place: Place, phase: F64, octaves: Int) -> F64 {
     if place == stop * stop_length { identical(result, there.height_at(phase, octaves)) }
   }
 
+  claim if @pitches.is_empty() and not @is_still() and place % stop_length != 0 {
+    identical(
+      result,
+      blend(
+        @tones[place / stop_length].height_at(phase, octaves),
+        @tones[place / stop_length + 1].height_at(phase, octaves),
+        F64(place % stop_length) / F64(stop_length),
+      ),
+    )
+  }
+
   if @is_still() { return @tones[0].height_at(phase, octaves) }
   stop = place / stop_length
   height = @tones[stop].height_at(phase, octaves)
@@ -44,6 +55,8 @@ pub fn Route.height_at(self, place: Place, phase: F64, octaves: Int) -> F64 {
   share = F64(past) / F64(stop_length)
   faded = blend(height, @tones[stop + 1].height_at(phase, octaves), share)
   if @pitches.is_empty() or octaves < 0 { return faded }
+
+  // Beside a silent stop there's only one pitch, and nothing to cancel it.
   if @tones[stop].is_silent() or @tones[stop + 1].is_silent() { return faded }
   added = top_up(@pitches[stop], @pitches[stop + 1], share)
   faded + added.cosine * (tau * phase).cos() + added.sine * (tau * phase).sin()

@@ -42,6 +42,9 @@ pub fn Survey.of(plan: Plan) -> Survey {
     }
   }
 
+  // With Body at 0, nothing is added between the stops either.
+  claim result.route.pitches.is_empty() == (plan.body == 0)
+
   flower = Flower(plan.repeats, plan.ground, plan.rods)
   waves = List.filled_by(
     last_stop + 1,

@@ -1,4 +1,5 @@
 // Makes the sound, a sample at a time. This runs on the browser's audio thread.
+import ./body { with_body }
 import ./geometry { nearest }
 import ./note { Note, pitch }
 import ./route { Route }
@@ -358,6 +359,7 @@ pub fn one_color_makes_only_zeros(
   take synth: Synth,
   wave: Wave,
   melt: Percent,
+  body: Percent,
   take block: List<F32>,
   blocks_before: Size,
 ) -> List<F32> {
@@ -368,7 +370,7 @@ pub fn one_color_makes_only_zeros(
   prove repeats_after(wave.colors, 1)
   spec size = block.size
   spec longest = 2 * synth.fade.length + size
-  synth.obey(:tone(Tone.of(harmonics(wave, melt))))
+  synth.obey(:tone(Tone.of(with_body(harmonics(wave, melt), body))))
   for done in 0..blocks_before {
     invariant synth.is_hushed()
       and block.size == size

@@ -1,5 +1,4 @@
 import math { pi, tau }
-import ./body { with_body }
 import ./flower { Flower }
 import ./gallery
 import ./orbit { Orbit }
@@ -122,6 +121,27 @@ test "a note has every harmonic up to the 256th or 12 kHz, as strong as its bar 
     if number <= 48 {
       expect (heard / shown[number - 1].strength).is_near(1.0, 0.003)
     }
+  }
+}
+
+// This spike is on the crest of Body's tone, and the two just reach the bend that's meant for
+// chords.
+test "Body leaves the overtones of even a very tall wave as they were, to three places" {
+  width = each(4, 8, 30)
+  bare = harmonics(
+    Wave.of(List.filled_by(1000, i => if 240 <= i < 240 + width { :ruby } else { :cobalt })),
+    0,
+  )
+  (note, hertz) = each((45, 110), (69, 440))
+  [without, full] = [0, 100].map(body => {
+    var synth = ready([:tone(Tone.of(with_body(bare, body))), :press(note)])
+    synth.steady_sound()
+  }) else panic("there are two")
+
+  expect (loudness_at(full, hertz) / 0.2).is_near(1.0, 0.0005)
+  for number in 2..=32 {
+    change = loudness_at(full, number * hertz) - loudness_at(without, number * hertz)
+    expect change.abs() / 0.2 < 0.0005
   }
 }
 

@@ -1,5 +1,6 @@
 // A cycle of the wave, ready to play. A harmonic that's too high for the speaker would fold back
 // as a wrong note, so there's a table for each octave, and higher notes use fewer harmonics.
+import ./body { with_body }
 import ./color { Color }
 import ./fourier { heights_of, table_size }
 import ./spectrum { Harmonic, Percent }
@@ -60,11 +61,12 @@ pub proof fn one_color_is_silent(
   wave: Wave,
   color: Color,
   melt: Percent,
+  body: Percent,
   phase: F64,
   octaves: Int,
 ) {
   require every crossed in wave.colors { crossed == color }
-  claim if Tone.of(spectrum.harmonics(wave, melt)) returns tone {
+  claim if Tone.of(with_body(spectrum.harmonics(wave, melt), body)) returns tone {
     tone.height_at(phase, octaves) == 0.0
   }
 
