@@ -22,6 +22,10 @@ pub view Help(on.close) {
       <li>"Squeeze it on a flower of six, and then of five. Only the even one still repeats."</li>
       <li>"Shrink it until it fits in one color. A flat wave is silent."</li>
     </ul>
+    <h3>"Body"</h3>
+    <p>
+      "A small nudge to the orbit can take the key's own pitch out of the sound, and leave only glassy overtones. Body fills it in with a pure tone. Where that pitch is weaker than Body, it's brought up to Body, and nothing else changes. Try it on Lotus with a Squeeze of 2%. An orbit within one color stays silent."
+    </p>
     <h3>"Travel"</h3>
     <p>
       "Travel gives the orbit a Start, which is the white ring, and an End, which is the dashed pink one. Each note sets off from Start when it's struck, passes 17 stops in all, and reaches End after Time. With Return it goes back and forth. A short Time is a pluck, as on Zinnia, and a long one is a sweep."

@@ -202,3 +202,9 @@ test "a window of 1280 by 800 shows Body and the keys without scrolling" {
   keys = tab.bounding_box(css(".instrument > footer"))
   expect panel.y + panel.height <= column.y + column.height + 0.5 and keys.y + keys.height <= 800.5
 }
+
+test "the help explains Body" {
+  tab = open_tab("/")
+  tab.click("Help")
+  expect tab.has_text(css(".help"), "Where that pitch is weaker than Body, it's brought up to Body")
+}
