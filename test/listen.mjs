@@ -315,6 +315,21 @@ async function travelByTheSound() {
   await hear("with Travel off, it's back at Start", hasStrengths(0.854, 0.207))
 }
 
+async function bodyStillAndTraveling() {
+  for (const [label, value] of [["Room", 0], ["Squeeze", 2], ["Body", 50]]) await slide(label, value)
+  await keyA4("keyDown")
+  await hear("Body brings up a squeezed Lotus's pitch, and nothing else", sound =>
+    isAbout(loudnessAt(sound, 440), 0.128 * 0.5) && isAbout(loudnessAt(sound, 1320), 0.128 * 0.83))
+  await slide("Squeeze", 0)
+  for (const words of ["Travel", "End"]) await click(words)
+  await slide("Size", 800)
+  const hasPitch = strength => sound => isAbout(loudnessAt(sound, 440), 0.128 * strength)
+  await eventually("the note reaches End", `document.querySelector(".passing .track")?.getAttribute("ry")`, size => size === "800")
+  await hear("End has Body too", hasPitch(0.5))
+  await slide("Body", 0)
+  await hear("without Body, it has its own pitch", hasPitch(0.176))
+}
+
 // Daisy off center is the slowest in the gallery. A busy machine can only make it seem slower, so
 // the best try counts.
 async function changeReachesANote() {
@@ -345,10 +360,13 @@ async function everyKeyOnTheHeaviestTrip() {
   for (const letter of "czz") await key("keyDown", letter)
   for (const letter of "awsedftgyhujkolpxx".repeat(3)) await key("keyDown", letter)
   await hear("48 notes go back and forth", sound => sound.left.every(sample => sample !== 0))
-  for (let size = 500; size < 700; size += 10) {
-    await slide("Size", size)
-    const { left } = await evaluate("listen()")
-    assert(!left.some((sample, i) => sample === 0 && left[i + 1] === 0), "the sound had a gap")
+  for (const body of [0, 100]) {
+    await slide("Body", body)
+    for (let size = 500; size < 700; size += 10) {
+      await slide("Size", size)
+      const { left } = await evaluate("listen()")
+      assert(!left.some((sample, i) => sample === 0 && left[i + 1] === 0), "the sound had a gap")
+    }
   }
   assert(await evaluate("peak") <= 1)
 }
@@ -453,6 +471,7 @@ const checks = [
   everyKeyOnTheLoudestGlass,
   orbitOnAnOutline,
   travelByTheSound,
+  bodyStillAndTraveling,
   changeReachesANote,
   everyKeyOnTheHeaviestTrip,
   travelWithoutItsWorker,

@@ -391,6 +391,16 @@ test "nowhere on a trip does Body weaken the key's pitch, or change another over
   }
 }
 
+test "nor does it weaken the pitch on the way from a silent stop, or to one" {
+  (start, end) = (Orbit { radius: 80 }, Orbit { radius: 976 })
+  var bare = lotus_route(end, start: start), full = lotus_route(end, start: start, body: 50)
+  expect full.tones[0].is_silent() and full.tones[last_stop].is_silent()
+  for place in 0..=last_stop * stop_length by stop_length / 8 {
+    expect harmonic_at(edit full, place, 1).strength()
+      >= harmonic_at(edit bare, place, 1).strength() - 1e-9
+  }
+}
+
 test "Body doesn't sound a note that's too high for the sample rate" {
   var synth = Synth(3_000.0)
   synth.obey_all([
