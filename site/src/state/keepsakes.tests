@@ -227,3 +227,58 @@ test "a full browser doesn't stop me from browsing" {
   for label in ["Keep", "Surprise", "Surprise", "Daisy"] { tab.click(label) }
   expect tab.value("Repeats") == "12" and kept_names(tab) == ["No. 1"]
 }
+
+fn keep_with_repeats(tab: BrowserTab, repeats: Str) {
+  tab.type("Repeats", repeats)
+  tab.click("Keep")
+}
+
+// Lotus with 3 repeats, which has just been kept and discarded.
+fn open_discarded() -> BrowserTab {
+  tab = open_tab("/")
+  keep_with_repeats(tab, "3")
+  tab.click("Discard")
+  tab
+}
+
+test "I can tidy the shelf by pressing and discarding each flower in turn" {
+  tab = open_tab("/")
+  for repeats in ["3", "4", "5"] { keep_with_repeats(tab, repeats) }
+  for label in ["No. 1", "Discard", "No. 2", "Discard", "No. 3", "Discard", "Lotus"] {
+    tab.click(label)
+  }
+
+  expect kept_names(tab).is_empty()
+  tab.reload()
+  expect kept_names(tab).is_empty()
+}
+
+test "a discarded flower stays on the slice and off the shelf, after a reload or in a new tab" {
+  set_time_limit(2m)
+  var tab = open_discarded()
+  if each(true, false) { tab.reload() } else { tab = open_tab("/") }
+  expect tab.value("Repeats") == "3"
+  other = each("Daisy", "Surprise", "link")
+  if other == "link" {
+    tab.visit("/#{link.code_of(gallery.exhibits[2].patch)}")
+  } else {
+    tab.click(other)
+  }
+
+  expect tab.is_enabled("Undo") and kept_names(tab).is_empty()
+}
+
+test "a discarded flower is shelved once it's changed, and so is the same glass if it's made again" {
+  tab = open_discarded()
+  tab.type("Repeats", "4")
+  tab.click("Daisy")
+  expect kept_names(tab) == ["No. 1"]
+  tab.click("Lotus")
+  tab.type("Repeats", "3")
+  tab.click("Daisy")
+  expect kept_names(tab) == ["No. 1", "No. 2"]
+  for (name, repeats) in [("No. 1", "4"), ("No. 2", "3")] {
+    tab.click(name)
+    expect tab.value("Repeats") == repeats
+  }
+}
