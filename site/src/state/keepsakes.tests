@@ -1,5 +1,5 @@
 import random
-import test_tabs { BrowserTab, css, open_tab }
+import test_tabs { BrowserTab, css, open_tab, wait }
 import ../helpers { rod_count, shown_patch }
 import ../rules/link
 
@@ -280,5 +280,171 @@ test "a discarded flower is shelved once it's changed, and so is the same glass 
   for (name, repeats) in [("No. 1", "4"), ("No. 2", "3")] {
     tab.click(name)
     expect tab.value("Repeats") == repeats
+  }
+}
+
+// A model of the shelf's rules, for flowers that are Lotus but for their repeats and their Melt.
+// `arrival` goes up each time that one flower replaces another.
+data Variation { repeats: Int = 6, melt: Int = 25 }
+data Shown { variation: Variation = Variation {}, arrival: Int = 0 }
+
+data ShelfModel {
+  shown: Shown = Shown {},
+  shelf: List<Variation> = [],
+  discarded: Variation? = none,
+  can_put_back: Variation? = none,
+  past: List<Shown> = [],
+  future: List<Shown> = [],
+}
+
+fn ShelfModel.keep(edit self, variation: Variation) {
+  if not @shelf.has(variation) { @shelf.push(variation) }
+  if @discarded == variation { @discarded = none }
+}
+
+fn ShelfModel.show(edit self, shown: Shown) {
+  if shown.arrival != @shown.arrival and @discarded != shown.variation { @discarded = none }
+  @shown = shown
+}
+
+fn ShelfModel.step_to(edit self, variation: Variation, arrivals: Int = 0) {
+  if variation == @shown.variation {
+    if arrivals > 0 and @discarded != variation { @discarded = none }
+    return
+  }
+
+  @past.push(@shown)
+  @future = []
+  @show(Shown { variation, arrival: @shown.arrival + arrivals })
+}
+
+fn ShelfModel.open(edit self, other: Variation, by_link: Bool = false) {
+  own = @shown.variation
+  var need_no_keeping = @shelf + [Variation {}]
+  if @discarded is some(discarded) { need_no_keeping.push(discarded) }
+  is_safe = if by_link {
+    own == other or need_no_keeping.has(own)
+  } else {
+    need_no_keeping.any(safe => safe.repeats == own.repeats)
+  }
+
+  if not is_safe { @keep(own) }
+  @step_to(other, arrivals: 1)
+}
+
+type Chore =
+  | repeats
+  | melt
+  | keep
+  | discard
+  | put_back
+  | take_lotus
+  | take_first
+  | link
+  | undo
+  | redo
+  | reload
+  | new_tab
+
+fn Chore.take_in(self, edit tab: BrowserTab, edit model: ShelfModel) {
+  own = copy model.shown.variation
+  match self {
+    :repeats => {
+      repeats = if own.repeats == 3 { 4 } else { 3 }
+      tab.type("Repeats", "{repeats}")
+      tab.press("enter")
+      model.step_to(Variation { ..own, repeats })
+    }
+    :melt => {
+      melt = if own.melt == 25 { 9 } else { 25 }
+      tab.type("Melt", "{melt}")
+      tab.press("enter")
+      model.step_to(Variation { ..own, melt })
+    }
+    :keep => if not model.shelf.has(own) {
+      tab.click("Keep")
+      model.keep(own)
+    }
+    :discard => {
+      Chore.keep.take_in(edit tab, edit model)
+      wait(11s)  // The last Put it back goes.
+      tab.click("Discard")
+      model.shelf.retain(kept => kept != own)
+      model.discarded = own
+      model.can_put_back = own
+    }
+    :put_back => if model.can_put_back.take() is some(variation) {
+      tab.press_in("Put it back", "enter")
+      model.keep(variation)
+    }
+    :take_lotus => {
+      tab.click("Lotus")
+      model.open(Variation {})
+    }
+    :take_first => if copy model.shelf.first() is some(first) {
+      tab.click(kept_names(tab)[0])
+      model.open(first)
+    }
+    :link => {
+      var shared = gallery.lotus
+      shared.flower.repeats = 4
+      tab.visit("/#{link.code_of(shared)}")
+      model.open(Variation { repeats: 4 }, by_link: true)
+    }
+    :undo => if model.past.pop() is some(earlier) {
+      tab.press("ctrl+z")
+      model.future.push(model.shown)
+      model.show(earlier)
+    }
+    :redo => if model.future.pop() is some(later) {
+      tab.press("ctrl+shift+z")
+      model.past.push(model.shown)
+      model.show(later)
+    }
+    :reload | :new_tab => {
+      if self == :reload {
+        tab.reload()
+      } else {
+        tab.close()
+        tab = open_tab("/")
+      }
+
+      model = ShelfModel { shown: model.shown, shelf: model.shelf, discarded: model.discarded }
+    }
+  }
+}
+
+fn saved_variations(tab: BrowserTab) -> List<Variation> {
+  json.decode<List<Keepsake>>(tab.stored(:local, "shelf") else "[]").map(kept => {
+    Variation { repeats: kept.patch.flower.repeats, melt: kept.patch.shaping.melt }
+  })
+}
+
+fn follows_the_model(chores: [Chore]) {
+  var tab = open_tab("/"), model = ShelfModel {}
+  for chore in chores {
+    chore.take_in(edit tab, edit model)
+    own = model.shown.variation
+    expect (tab.value("Repeats"), tab.value("Melt")) == ("{own.repeats}", "{own.melt}")
+    expect saved_variations(tab) == model.shelf
+  }
+}
+
+test "whatever follows a discard, nothing of mine is lost and nothing discarded comes back" {
+  set_time_limit(10m)
+  var dice = random.new(each(0..50))
+  chores = List.filled_by(8, _ => Chore.all[dice.below(Chore.all.size)])
+  follows_the_model([Chore.repeats, Chore.discard] + chores + [Chore.take_lotus])
+}
+
+test "a discard outlasts a change that's taken back, even in a new tab" {
+  follows_the_model([:repeats, :discard, :repeats, :new_tab, :repeats, :take_lotus])
+}
+
+test "Undo and Redo end a discard only when they bring in another flower" {
+  if each(true, false) {
+    follows_the_model([:repeats, :discard, :undo, :redo, :take_lotus])
+  } else {
+    follows_the_model([:repeats, :take_lotus, :take_first, :discard, :undo, :repeats, :take_lotus])
   }
 }
