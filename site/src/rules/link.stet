@@ -16,6 +16,9 @@ const no_casing = -1
 
 pub fn code_of(shared: Patch) -> Text { sealed(rows_of(shared)) }
 
+// Whether they differ only in what a link doesn't carry, which is their rods' ids.
+pub fn is_same(a: Patch, b: Patch) -> Bool { code_of(a) == code_of(b) }
+
 // Returns none if the code is damaged.
 pub fn patch_of(code: Str) -> Patch? {
   if not code.starts_with("v") { return patch_in(code) }

@@ -28,9 +28,12 @@ fn is_on_shelf(patch: Patch) -> Bool {
 }
 
 pub fn keep(patch: Patch) {
-  @saved.change(it => {
-    if it.any(kept => kept.patch == patch) { return }
-    it.push(Keepsake { number: (it.last()?.number else 0) + 1, patch })
+  if studio.is_discarded(patch) { studio.set_discarded(none) }
+  studio.with_all_room(() => {
+    @saved.change(it => {
+      if it.any(kept => kept.patch == patch) { return }
+      it.push(Keepsake { number: (it.last()?.number else 0) + 1, patch })
+    })
   })
 }
 
@@ -38,15 +41,14 @@ pub action discard(keepsake: Keepsake) {
   overlap if running
 
   @saved.change(it => it.retain(kept => kept != keepsake))
+  if link.is_same(keepsake.patch, studio.patch) { studio.set_discarded(studio.patch) }
   if await toasts.show_with_button("No. {keepsake.number} is off the shelf.", "Put it back") {
     keep(keepsake.patch)
   }
 }
 
 pub fn try_patch(patch: Patch) {
-  own = studio.flower
-  is_kept = @all.any(kept => kept.patch.flower.has_same_glass(own))
-  replace_own(patch, shelves_own: not is_kept and is_handmade(own))
+  replace_own(patch, shelves_own: not has_kept_glass() and has_wanted_glass())
 }
 
 pub fn try_surprise() {
@@ -60,8 +62,17 @@ pub fn try_surprise() {
 // Someone who follows a link hasn't asked to give up even their orbit or their sound.
 pub fn try_link(shared: Patch) {
   own = studio.patch
-  is_same = link.code_of(own) == link.code_of(shared)
-  replace_own(shared, shelves_own: not is_same and not is_on_shelf(own))
+  needs_no_keeping = link.is_same(own, shared) or is_on_shelf(own) or studio.is_discarded(own)
+  replace_own(shared, shelves_own: not needs_no_keeping)
+}
+
+fn has_kept_glass() -> Bool {
+  @all.any(kept => kept.patch.flower.has_same_glass(studio.flower))
+}
+
+// Whether the player made the glass that's on the slice, and hasn't given it up.
+fn has_wanted_glass() -> Bool {
+  is_handmade(studio.flower) and (has_kept_glass() or not studio.has_discarded_glass())
 }
 
 fn is_handmade(flower: Flower) -> Bool {
@@ -78,7 +89,7 @@ fn replace_own(patch: Patch, shelves_own: Bool) {
     @saved.change(_ => {})
   }
 
-  if @saved.has_failed and is_handmade(studio.flower) {
+  if @saved.has_failed and has_wanted_glass() {
     toasts.show(
       "This browser couldn't save the shelf, so your flower stays here. Discard another to make room, or Clear this one.",
       kind: :warning,
