@@ -1,4 +1,4 @@
-import test_tabs { css, open_tab, wait }
+import test_tabs { BrowserTab, css, open_tab, wait }
 import ../helpers { FakeSpeaker, drawn_orbit, heard_tone, lap_summary, pull, sounding }
 import ./speaker { Speaker }
 
@@ -112,4 +112,44 @@ test "the wheel sizes an orbit that's being dragged, and the drag goes on at tha
   expect size != "480"
   tab.point_at("The slice", 250.0, 0.0)
   expect drawn_orbit(tab) == "translate(250 0) rotate(0) {size} by {size}"
+}
+
+// Gives the tab, and how many of the slice's units there are to a pixel.
+fn open_on_phone() -> (BrowserTab, F64) {
+  tab = open_tab("/")
+  tab.resize(390, 844)
+  (tab, 2000.0 / tab.bounding_box("The slice").width)
+}
+
+// Pinches on a diagonal around the middle of the slice. The gaps are in its units.
+fn pinch(tab: BrowserTab, from_gap: F64, to_gap: F64, pause: Duration = 0s) {
+  (from, to) = (from_gap / (8.0).sqrt(), to_gap / (8.0).sqrt())
+  tab.finger_down("The slice", -from, -from)
+  wait(pause)
+  tab.finger_down("The slice", from, from, finger: 2)
+  tab.finger_move("The slice", -to, -to)
+  tab.finger_move("The slice", to, to, finger: 2)
+  tab.finger_up()
+  tab.finger_up(finger: 2)
+}
+
+test "a pinch from well outside the orbit sizes it where it is, as one step to undo" {
+  set_time_limit(2m)
+  (tab, pixel) = open_on_phone()
+  pinch(tab, 220.0 * pixel, 154.0 * pixel, pause: each(0s, 300ms))
+  expect drawn_orbit(tab) == "translate(0 0) rotate(0) 336 by 336"
+  expect lap_summary(tab) == "Repeats 6 times, so it runs at 1/6 speed"
+  tab.click("Undo")
+  expect tab.texts(css(".shelf [aria-pressed=true]")) == ["Lotus"] and tab.is_disabled("Undo")
+}
+
+test "a small orbit can be spread where it is, and one finger still brings it" {
+  set_time_limit(2m)
+  (tab, pixel) = open_on_phone()
+  tab.type("Size", "100")
+  pinch(tab, 102.0 * pixel, 204.0 * pixel)
+  expect drawn_orbit(tab) == "translate(0 0) rotate(0) 200 by 200"
+  tab.finger_down("The slice", -500.0, 0.0)
+  tab.finger_up()
+  expect drawn_orbit(tab) == "translate(-500 0) rotate(0) 200 by 200"
 }
