@@ -1,5 +1,11 @@
+import math { tau }
+import random
 import test_tabs { BrowserTab, css, open_tab, wait }
-import ../helpers { FakeSpeaker, drawn_orbit, heard_tone, lap_summary, pull, sounding }
+import ../helpers { FakeSpeaker, drawn_orbit, heard_tone, lap_summary, pull, shown_patch, sounding }
+import ../rules/gallery
+import ../rules/link
+import ../rules/orbit { Orbit }
+import ../rules/patch { Patch }
 import ./speaker { Speaker }
 
 with test_tabs, Speaker = FakeSpeaker {}
@@ -152,4 +158,57 @@ test "a small orbit can be spread where it is, and one finger still brings it" {
   tab.finger_down("The slice", -500.0, 0.0)
   tab.finger_up()
   expect drawn_orbit(tab) == "translate(-500 0) rotate(0) 200 by 200"
+}
+
+fn open_with_orbit(orbit: Orbit) -> (BrowserTab, F64) {
+  (tab, pixel) = open_on_phone()
+  tab.visit("/#{link.code_of(Patch { ..gallery.lotus, orbit })}")
+  (tab, pixel)
+}
+
+fn shown_orbit(tab: BrowserTab) -> Orbit {
+  link.patch_of(shown_patch(tab))?.orbit else panic("the link is damaged")
+}
+
+// The orbit may be centered, a hair off center, well off it or against the rim. The first finger
+// may wobble by up to 9 pixels before the second lands.
+test "wherever the fingers land, a pinch scales the orbit, and moves it only as their middle moves" {
+  set_time_limit(10m)
+  var dice = random.new(each(0..16))
+  (x, y) = [(0, 0), (20, -10), (-250, 300), (0, 700)][dice.below(4)]
+  before = Orbit { x, y, radius: 100 + dice.below(201), squeeze: 20, tilt: dice.below(360) }
+  (tab, pixel) = open_with_orbit(before)
+  middle = Point.toward(tau * dice.float(), 250.0 * dice.float())
+  arm = Point.toward(tau * dice.float(), 200.0 + 200.0 * dice.float())
+  wobble = Point.toward(tau * dice.float(), 9.0 * pixel * dice.float())
+  scale = 0.5 + dice.float()
+  shift = if dice.below(2) == 0 { Point {} } else { Point { x: 60.0, y: -80.0 } }
+
+  (first, second) = (middle - arm, middle + arm)
+  tab.finger_down("The slice", first.x + wobble.x, first.y + wobble.y)
+  tab.finger_move("The slice", first.x, first.y)
+  tab.finger_down("The slice", second.x, second.y, finger: 2)
+  for (finger, to) in [(1, middle + shift - arm * scale), (2, middle + shift + arm * scale)] {
+    tab.finger_move("The slice", to.x, to.y, finger: finger)
+  }
+
+  for finger in [1, 2] { tab.finger_up(finger: finger) }
+
+  // It can grow only as far as the rim.
+  center = before.center() + shift
+  radius = min(F64(before.radius) * scale, 1000.0 - center.length())
+  after = shown_orbit(tab)
+  expect (after.center() - center).length() < 1.5 and F64(after.radius).is_near(radius, 1.5)
+  expect (after.squeeze, after.tilt) == (before.squeeze, before.tilt)
+}
+
+test "a first finger that has gone over 10 pixels is dragging, and a pinch goes on from there" {
+  set_time_limit(2m)
+  (tab, pixel) = open_with_orbit(Orbit { radius: 100 })
+  (pixels, y) = each((9.5, 0), (10.5, -500))
+  tab.finger_down("The slice", -pixels * pixel, -500.0)
+  tab.finger_move("The slice", 0.0, -500.0)
+  tab.finger_down("The slice", 0.0, 500.0, finger: 2)
+  for finger in [1, 2] { tab.finger_up(finger: finger) }
+  expect shown_orbit(tab) == Orbit { y, radius: 100 }
 }
