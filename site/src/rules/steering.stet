@@ -36,24 +36,35 @@ pub fn grip_at(orbit: Orbit, point: Point, reach: F64) -> Grip? {
   if (orbit.center() - point).length() <= F64(orbit.radius) + reach { :body } else { none }
 }
 
-// `place` and `radius` are where the hand would have the orbit, before it's snapped or stopped.
-pub type Drag { grip: Grip, place: Point, radius: F64 }
+// `place` is where the hand would have its grip, before that's snapped or stopped.
+pub type Drag { grip: Grip, place: Point }
 
-pub fn Drag.new(orbit: Orbit, grip: Grip) -> Drag {
-  Drag { grip, place: grip.place(orbit), radius: F64(orbit.radius) }
-}
+pub fn Drag.new(orbit: Orbit, grip: Grip) -> Drag { Drag { grip, place: grip.place(orbit) } }
 
-// `scale` is 1 unless two fingers are pinching.
-pub fn Drag.follow(edit self, orbit: Orbit, shift: Point, scale: F64) -> Orbit {
-  // The wheel may have sized it since the last move.
-  if nearest(@radius) != orbit.radius { @radius = F64(orbit.radius) }
+pub fn Drag.follow(edit self, orbit: Orbit, shift: Point) -> Orbit {
   @place += shift
-  @radius = (@radius * scale).clamp(F64(smallest_radius), F64(largest_radius))
   match @grip {
-    :body => orbit.resized(nearest(@radius)).moved_to(snapped(@place))
+    :body => orbit.moved_to(snapped(@place))
     :tip => pointed_along(orbit, @place - orbit.center())
     :side => squeezed_to(orbit, @place - orbit.center())
   }
+}
+
+// `place` and `radius` are where two fingers would have the orbit, before it's snapped or stopped.
+pub type Pinch { start: Orbit, place: Point, radius: F64 }
+
+pub fn Pinch.new(start: Orbit) -> Pinch {
+  Pinch { start, place: start.center(), radius: F64(start.radius) }
+}
+
+// Only `shift` moves the orbit. So one that began a hair off center doesn't snap, and it stops
+// growing before the rim would push it inward.
+pub fn Pinch.follow(edit self, orbit: Orbit, shift: Point, scale: F64) -> Orbit {
+  @place += shift
+  @radius = (@radius * scale).clamp(F64(smallest_radius), F64(largest_radius))
+  target = if snapped(@start.center()) == @start.center() { snapped(@place) } else { @place }
+  room_there = orbit.resized(smallest_radius).moved_to(target).room_to_grow()
+  orbit.resized(min(nearest(@radius), max(@start.room_to_grow(), room_there))).moved_to(target)
 }
 
 // It grows only as far as the rim. If it were pushed inward, it would run away from the hand.
@@ -128,7 +139,7 @@ test "each handle can be picked up, and so can the body of any orbit" (orbit: Or
 
 test "a handle never moves the orbit's center" (orbit: Orbit, x: i16, y: i16) {
   var drag = Drag(orbit, each(:tip, :side))
-  dragged = drag.follow(orbit, Point { x: F64(x), y: F64(y) }, 1.0)
+  dragged = drag.follow(orbit, Point { x: F64(x), y: F64(y) })
   expect (dragged.x, dragged.y) == (orbit.x, orbit.y)
 }
 
@@ -140,11 +151,19 @@ test "a drag changes only what its grip is for, whatever else has happened to th
   y: i16,
 ) {
   var drag = Drag(picked_up, grip)
-  dragged = drag.follow(orbit, Point { x: F64(x), y: F64(y) }, 1.0)
+  dragged = drag.follow(orbit, Point { x: F64(x), y: F64(y) })
   expect dragged == match grip {
     :body => Orbit { ..orbit, x: dragged.x, y: dragged.y }
     :tip => Orbit { ..orbit, radius: dragged.radius, tilt: dragged.tilt }
     :side => Orbit { ..orbit, squeeze: dragged.squeeze }
+  }
+}
+
+test "a pinch whose middle stays still never moves the orbit" (orbit: Orbit, percents: List<u8>) {
+  var pinch = Pinch(orbit), pinched = orbit
+  for percent in percents {
+    pinched = pinch.follow(pinched, Point {}, F64(percent) / 100.0)
+    expect pinched == Orbit { ..orbit, radius: pinched.radius }
   }
 }
 

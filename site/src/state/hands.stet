@@ -1,7 +1,8 @@
 // What the pointer, fingers and arrow keys do on the slice.
 import extra/gestures
 import ../rules/geometry { Point, nearest, rim }
-import ../rules/steering { Drag, grip_at, rod_moved_to, rod_nudged, snapped }
+import ../rules/orbit { Orbit }
+import ../rules/steering { Drag, Pinch, grip_at, rod_moved_to, rod_nudged, snapped }
 import ./bench
 import ./player
 import ./studio
@@ -11,10 +12,15 @@ const mouse_reach = 12.0
 const finger_reach = 22.0
 
 // A rod's `place` is where the hand would have the copy that it picked up.
-type Carried = orbit(Drag) | rod(id: Int, place: Point)
+type Carried = orbit(Drag) | pinch(Pinch) | rod(id: Int, place: Point)
 
 var pointers = gestures.Pointers.new()
 var carried: Carried? = none
+
+// A first finger that hasn't begun to drag, and the orbit as it was before that landed.
+data Landing { finger: PointerEvent, orbit: Orbit }
+
+var landing: Landing? = none
 
 pub live is_dragging = @carried is not none
 
@@ -27,19 +33,31 @@ fn point_of(event: PointerEvent) -> Point {
 pub fn press(event: PointerEvent) {
   if event.button != 0 { return }
   @pointers.press(event)
-  if @pointers.count() > 1 {
-    // A second finger makes it a pinch, whatever the first was holding.
-    if @carried is some(:orbit(_)) { @carried = :orbit(Drag(studio.orbit, :body)) }
-    return
-  }
-
+  if @pointers.count() > 1 { return add_finger(event) }
   studio.settle()
   reach = if event.touch { finger_reach } else { mouse_reach }
   match bench.tool {
-    :orbit => pick_up_orbit(point_of(event), reach * units_per_pixel(event))
+    :orbit => {
+      @landing = Landing { finger: event, orbit: studio.orbit }
+      pick_up_orbit(point_of(event), reach * units_per_pixel(event))
+    }
     :add_rods => add_rod(point_of(event))
     :edit_rods => pick_up_rod(point_of(event))
   }
+}
+
+// A second finger makes it a pinch, whatever the first was holding.
+fn add_finger(event: PointerEvent) {
+  if @landing.take() is some(first) {
+    studio.adjust_orbit(first.orbit)
+
+    // It lands again where it is now, or its wobble would count as part of the pinch.
+    @pointers = gestures.Pointers.new()
+    @pointers.press(first.finger)
+    @pointers.press(event)
+  }
+
+  if @carried is some(:orbit(_) | :pinch(_)) { @carried = :pinch(Pinch(studio.orbit)) }
 }
 
 // A press that's away from the orbit brings it there.
@@ -77,17 +95,28 @@ pub fn move(event: PointerEvent) {
 }
 
 fn carry(event: PointerEvent) {
-  motion = @pointers.move(event) else return
+  motion = @pointers.move(event) else {
+    if edit @landing is some(first) and first.finger.id == event.id { first.finger = event }
+    return
+  }
+
+  @landing = none
   shift = Point { x: motion.dx, y: motion.dy } * units_per_pixel(event)
   match @carried else return {
-    :orbit(drag) => carry_orbit(drag, shift, motion.scale)
+    :orbit(drag) => carry_orbit(drag, shift)
+    :pinch(pinch) => pinch_orbit(pinch, shift, motion.scale)
     :rod(id, place) => carry_rod(id, place + shift)
   }
 }
 
-fn carry_orbit(take drag: Drag, shift: Point, scale: F64) {
-  studio.adjust_orbit(drag.follow(studio.orbit, shift, scale))
+fn carry_orbit(take drag: Drag, shift: Point) {
+  studio.adjust_orbit(drag.follow(studio.orbit, shift))
   @carried = :orbit(drag)
+}
+
+fn pinch_orbit(take pinch: Pinch, shift: Point, scale: F64) {
+  studio.adjust_orbit(pinch.follow(studio.orbit, shift, scale))
+  @carried = :pinch(pinch)
 }
 
 fn carry_rod(id: Int, place: Point) {
@@ -111,6 +140,7 @@ pub fn cancel() {
 fn let_go() {
   @pointers = gestures.Pointers.new()
   @carried = none
+  @landing = none
   studio.settle()
   player.release(:audition)
 }
@@ -127,7 +157,7 @@ task watch_focus {
 task watch_ends {
   restart on studio.travels, studio.chosen
 
-  if @carried is some(:orbit(_)) { let_go() }
+  if @carried is some(:orbit(_) | :pinch(_)) { let_go() }
 }
 
 // Neither the wheel nor a run of arrow keys says when it's done, so a pause ends the step.
