@@ -15,7 +15,11 @@ const types = { ".html": "text/html", ".js": "text/javascript", ".mjs": "text/ja
 // A check can make some of the site's files fail to load.
 let isMissing = url => false
 
+// Or it can drop the connection.
+let isOffline = false
+
 const server = createServer(async (request, response) => {
+  if (isOffline) return request.socket.destroy()
   const file = join(process.env.SITE, request.url === "/" ? "index.html" : request.url)
   const body = isMissing(request.url) ? null : await readFile(file).catch(() => null)
   response.writeHead(body ? 200 : 404, { "content-type": types[extname(file)] ?? "text/plain" })
@@ -400,6 +404,26 @@ async function withoutAudioThread() {
     "This browser couldn't start the sound. Check that the page's address begins with https.")
 }
 
+const connectionWarning = "The sound hasn't loaded. Check your connection, and play a key to try again."
+
+const hasA4Alone = sound => isAbout(loudnessAt(sound, 440), 0.128 * 0.854) && loudnessAt(sound, 261.6) < 0.001
+
+async function offlineForTheFirstNote() {
+  await slide("Room", 0)
+  await evaluate(`document.querySelector("[aria-label=Room]").dispatchEvent(new Event("change", { bubbles: true }))`)
+  isOffline = true
+  await tap("KeyA", "a")
+  await warns("with no connection, the page says so", connectionWarning)
+  isOffline = false
+  await keyA4("keyDown")
+  await hear("the next note sounds once the connection is back", hasA4Alone)
+  await warns("the warning goes", "")
+  await keyA4("keyUp")
+  await hear("it fades to silence", isSilent)
+  await tap("KeyZ", "z", ctrl)
+  await eventually("Undo still works", `document.querySelector("[aria-label=Room]").value`, room => room === "30")
+}
+
 // During a call, a phone suspends the sound and refuses to resume it. It comes back afterward.
 async function interruptedByACall() {
   await keyA4("keyDown")
@@ -477,6 +501,7 @@ const checks = [
   travelWithoutItsWorker,
   withoutWebAudio,
   withoutAudioThread,
+  offlineForTheFirstNote,
   interruptedByACall,
   germanAndFrenchKeyboards,
   anyOtherKeyboard,
