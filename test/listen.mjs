@@ -15,11 +15,11 @@ const types = { ".html": "text/html", ".js": "text/javascript", ".mjs": "text/ja
 // A check can make some of the site's files fail to load.
 let isMissing = url => false
 
-// Or it can drop the connection.
+// Or it can drop the connection. While this is a promise, requests hang.
 let isOffline = false
 
 const server = createServer(async (request, response) => {
-  if (isOffline) return request.socket.destroy()
+  if (await isOffline) return request.socket.destroy()
   const file = join(process.env.SITE, request.url === "/" ? "index.html" : request.url)
   const body = isMissing(request.url) ? null : await readFile(file).catch(() => null)
   response.writeHead(body ? 200 : 404, { "content-type": types[extname(file)] ?? "text/plain" })
@@ -424,6 +424,55 @@ async function offlineForTheFirstNote() {
   await eventually("Undo still works", `document.querySelector("[aria-label=Room]").value`, room => room === "30")
 }
 
+async function middleOf(selector) {
+  const { x, y, width, height } = await evaluate(`document.querySelector("${selector}").getBoundingClientRect().toJSON()`)
+  return { button: "left", x: x + width / 2, y: y + height / 2 }
+}
+
+// The notes come from taps, Hold, the tune and a drag.
+async function playAndLetGo() {
+  for (const letter of "adghcadcv") await tap(`Key${letter.toUpperCase()}`, letter)
+  await sleep(500)
+  await tap("KeyV", "v")
+  const middle = await middleOf(".slice")
+  for (const type of ["mousePressed", "mouseReleased"]) await page("Input.dispatchMouseEvent", { type, ...middle })
+}
+
+// Requests may fail at once. Or they may hang until after the next strike, and then arrive or fail.
+async function howeverTheConnectionDrops() {
+  for (const outcome of ["fails", "hangs and arrives", "hangs and fails"]) {
+    await openAfresh()
+    const hang = Promise.withResolvers()
+    isOffline = outcome === "fails" || hang.promise
+    await slide("Size", 240)
+    await key("keyDown", "s")
+    await warns(`the connection ${outcome}, and the page says so`, connectionWarning)
+    await key("keyUp", "s")
+    await playAndLetGo()
+    for (const [label, value] of [["Size", 480], ["Room", 0]]) await slide(label, value)
+    await sleep(300)
+    assert.equal(await evaluate(warning), connectionWarning)
+
+    isOffline = false
+    await keyA4("keyDown")
+    hang.resolve(outcome === "hangs and fails")
+    const { left } = await hear("the next note has the latest sound", hasA4Alone)
+    await warns("the warning goes", "")
+    await keyA4("keyUp")
+    await hear("nothing sticks", isSilent)
+    assert(await evaluate("peak") < 1.02 * Math.max(...left.map(Math.abs)), "a note sounded late")
+  }
+}
+
+async function tapOnceTheConnectionIsBack() {
+  isOffline = true
+  await tap("KeyA", "a")
+  await warns("the first tap finds no connection", connectionWarning)
+  isOffline = false
+  await tap("KeyH", "h")
+  await eventually("even a short tap is then heard", "peak", peak => peak > 0.05)
+}
+
 // During a call, a phone suspends the sound and refuses to resume it. It comes back afterward.
 async function interruptedByACall() {
   await keyA4("keyDown")
@@ -502,6 +551,8 @@ const checks = [
   withoutWebAudio,
   withoutAudioThread,
   offlineForTheFirstNote,
+  howeverTheConnectionDrops,
+  tapOnceTheConnectionIsBack,
   interruptedByACall,
   germanAndFrenchKeyboards,
   anyOtherKeyboard,
