@@ -80,3 +80,32 @@ pub fn changes(before: [Note], after: [Note]) -> List<Command> {
 }
 
 expect changes([60, 64], [64, 67]) == [Command.release(60), Command.press(67)]
+
+// What a synthesizer that starts late is told. It plays even a note whose release comes with its
+// press, so those that have been let go are left out.
+pub fn without_let_go(commands: [Command]) -> List<Command> {
+  claim every note: Note {
+    result.has(:press(note)) == is_left_on(note, false, commands)
+  }
+
+  claim every note: Note { not result.has(:release(note)) }
+
+  var kept = List<Command>()
+  for done, command in commands {
+    invariant every note: Note {
+      kept.has(:press(note)) == is_left_on(note, false, commands[..done])
+        and not kept.has(:release(note))
+    }
+
+    if command is :release(note) {
+      kept.retain(earlier => earlier != :press(note))
+    } else {
+      kept.push(command)
+    }
+  }
+
+  kept
+}
+
+expect without_let_go([:press(60), :press(64), :release(60), :press(67), :park(67, 16)])
+  == [Command.press(64), Command.press(67), Command.park(67, 16)]

@@ -1,11 +1,15 @@
 // The way out to the loudspeaker. It's a port, so that a page test can hear what's sent.
 import browser
 import sound
+import ../rules/held { without_let_go }
 import ../rules/limiter { Limiter, ears }
 import ../rules/note { Note }
 import ../rules/synth { Command, SampleRate, Synth }
 import ../rules/travel { Stop }
 import ./mixer { Levels, Mixer }
+
+// If the audio thread's script takes longer than this to load, the connection may have dropped.
+const longest_load = 1s
 
 pub port Speaker {
   send(command: Command)
@@ -23,7 +27,7 @@ pub BrowserSpeaker is Speaker {
   fn stops(self) -> Map<Note, Stop> { ask_for_stops() }
 }
 
-pub type Trouble = no_web_audio | no_audio_thread | refused
+pub type Trouble = no_web_audio | no_audio_thread | not_loaded | refused
 
 // Why this browser can't make the sound at all.
 var lasting_trouble: Trouble? = none
@@ -32,14 +36,25 @@ var lasting_trouble: Trouble? = none
 // would be stuck when the sound came back.
 var is_refused = false
 
-pub live trouble: Trouble? = if @lasting_trouble is none and @is_refused {
+// The audio thread's script has failed to load, or is overdue.
+var is_cut_off = false
+
+pub live trouble: Trouble? = if @lasting_trouble is not none {
+  @lasting_trouble
+} else if @is_cut_off {
+  :not_loaded
+} else if @is_refused {
   :refused
 } else {
-  @lasting_trouble
+  none
 }
 
-// A browser allows sound only after a click or a key press, so this is made for the first note.
+// A browser allows sound only after a click or a key press, so this is made for the first note. One
+// that has failed to load the script won't try again, so the next note makes another.
 var audio: AudioContext? = none
+
+// Whether another note has been struck since it was made.
+var was_struck_again = false
 
 // Until the first note, this is only the usual one.
 pub var sample_rate: SampleRate = 48_000.0
@@ -68,7 +83,9 @@ fn ask_for_stops() -> Map<Note, Stop> {
 fn post(command: Command) {
   if not window.supports("AudioContext") { @lasting_trouble = :no_web_audio }
   if @lasting_trouble is not none { return }
-  if @audio is none { @audio = AudioContext() }
+  if command is :press(_) {
+    if @audio is none { start_audio() } else { @was_struck_again = true }
+  }
 
   // Only the newest tone matters, and each one is large.
   if command is :tone(_) | :route(_) {
@@ -77,6 +94,33 @@ fn post(command: Command) {
 
   @outbox.push(command)
   wake()
+}
+
+fn start_audio() {
+  @outbox = without_let_go(@outbox)
+  @audio = AudioContext()
+  @was_struck_again = false
+}
+
+// The connection may have come back for a note that was struck while this one was failing.
+action abandon(context: AudioContext) {
+  overlap if running
+
+  @is_cut_off = true
+  @audio = none
+  if @was_struck_again {
+    start_audio()
+    wake()
+  }
+
+  await context.close() catch _ {}
+}
+
+task watch_loading {
+  run while @audio is not none and @mixing is none
+
+  await sleep(longest_load)
+  @is_cut_off = true
 }
 
 // A phone allows sound only once a finger has lifted, and suspends it again after a call.
@@ -95,26 +139,25 @@ action wake() {
 }
 
 task deliver {
-  run while @audio is not none
+  restart on @audio
 
   context = @audio else return
+  if not context.supports("audioWorklet") {
+    @lasting_trouble = :no_audio_thread
+    return
+  }
+
+  began = Clock.monotonic()
   rate = context.sample_rate
   @sample_rate = rate
-  var (node, synth) = await sound.keep(context, () => Synth(rate), Synth.fill) else {
-    @lasting_trouble = :no_audio_thread
-    return
-  }
+  var (node, synth) =
+    await sound.keep(context, () => Synth(rate), Synth.fill) else return abandon(context)
 
-  (outlet, _limiter) = await sound.keep(
-    context,
-    () => Limiter(rate),
-    Limiter.fill,
-    channels: ears,
-  ) else {
-    @lasting_trouble = :no_audio_thread
-    return
-  }
+  (outlet, _limiter) = await sound.keep(context, () => Limiter(rate), Limiter.fill, channels: ears)
+    else return abandon(context)
 
+  if Clock.monotonic() - began >= longest_load { @outbox = without_let_go(@outbox) }
+  @is_cut_off = false
   outlet.connect(context.destination)
   @mixing = Mixer(context, node, outlet, @wanted_levels)
   loop {

@@ -69,6 +69,7 @@ pub view PlayBar() {
 table advice(trouble: Trouble) -> Str {
   :no_web_audio    => "This browser couldn't start the sound. Try another browser."
   :no_audio_thread => "This browser couldn't start the sound. Check that the page's address begins with https."
+  :not_loaded      => "The sound hasn't loaded. Check your connection, and play a key to try again."
   :refused         => "This browser has paused the sound, as it does during a call. Play a key to try again."
 }
 
