@@ -20,6 +20,7 @@ let isOffline = false
 
 const server = createServer(async (request, response) => {
   if (await isOffline) return request.socket.destroy()
+  if (request.url === "/earlier") return response.writeHead(200, { "content-type": "text/html" }).end("Earlier")
   const file = join(process.env.SITE, request.url === "/" ? "index.html" : request.url)
   const body = isMissing(request.url) ? null : await readFile(file).catch(() => null)
   response.writeHead(body ? 200 : 404, { "content-type": types[extname(file)] ?? "text/plain" })
@@ -187,10 +188,39 @@ async function mouseLostOnTheKeys() {
   await hear("its note ends with the focus", isSilent)
   await page("Input.dispatchMouseEvent", { type: "mouseMoved", x: onA4.x + width, y: onA4.y })
   await sleep(200)
-  assert.equal(await evaluate(`document.querySelectorAll(".piano [aria-pressed=true]").length`), 0)
+  assert.equal(await evaluate(litKeys), 0)
   await page("Input.dispatchMouseEvent", { type: "mousePressed", ...onA4 })
   await hear("the mouse then plays only when it's pressed again", isA4)
   await page("Input.dispatchMouseEvent", { type: "mouseReleased", ...onA4 })
+}
+
+// Goes Back, lets go there, and comes Forward to the same page, which the browser has kept.
+async function leaveAndReturn(letGo) {
+  await evaluate(`window.isKept = true; history.back()`)
+  await eventually("Back leaves the page", "location.pathname", path => path === "/earlier")
+  await letGo()
+  await evaluate(`history.forward()`)
+  await eventually("Forward brings it back as it was", "window.isKept", Boolean)
+}
+
+async function openFromAnotherPage() {
+  await page("Page.navigate", { url: `http://127.0.0.1:${server.address().port}/earlier` })
+  await eventually("another page loads", "location.pathname", path => path === "/earlier")
+  await openAfresh()
+  await slide("Room", 0)
+}
+
+const litKeys = `document.querySelectorAll(".piano [aria-pressed=true]").length`
+
+async function keyHeldThroughBack() {
+  await openFromAnotherPage()
+  await keyA4("keyDown")
+  await hear("H plays A4", isA4)
+  await leaveAndReturn(() => keyA4("keyUp"))
+  assert.equal(await evaluate(litKeys), 0)
+  await hear("the key that was let go on the other page isn't stuck", isSilent)
+  await keyA4("keyDown")
+  await hear("it plays again", isA4)
 }
 
 // At this size the orbit crosses Lotus's six pearl dots on cobalt. Each covers 17.9 degrees of its
@@ -537,6 +567,7 @@ async function anyOtherKeyboard() {
 const checks = [
   pitchAndSilence,
   mouseLostOnTheKeys,
+  keyHeldThroughBack,
   lowNoteAndOvertones,
   roomAndVolume,
   mostlyAtALowSampleRate,
