@@ -223,6 +223,40 @@ async function keyHeldThroughBack() {
   await hear("it plays again", isA4)
 }
 
+async function middleOf(selector) {
+  const { x, y, width, height } = await evaluate(`document.querySelector("${selector}").getBoundingClientRect().toJSON()`)
+  return { button: "left", x: x + width / 2, y: y + height / 2 }
+}
+
+const mouse = (type, point) => page("Input.dispatchMouseEvent", { type, ...point })
+const touch = (type, ...points) =>
+  page("Input.dispatchTouchEvent", { type, touchPoints: points.map(({ x, y }) => ({ x, y })) })
+
+// The page is never told that any of these has been let go.
+async function whateverIsHeldOnLeaving() {
+  const orbit = `document.querySelector(".orbit").getAttribute("transform")`
+  for (const leave of [loseFocus, () => leaveAndReturn(() => {})]) {
+    for (const pointer of ["mouse", "finger"]) {
+      for (const selector of ["[aria-label=F4]", ".slice"]) {
+        await openFromAnotherPage()
+        await tap("KeyB", "b")  // A finger that hasn't lifted isn't enough for a browser to allow sound.
+        const point = await middleOf(selector)
+        await (pointer === "mouse" ? mouse("mousePressed", point) : touch("touchStart", point))
+        await hear(`a ${pointer} on ${selector} sounds`, sound => !isSilent(sound))
+        if (selector !== ".slice") await keyA4("keyDown")
+        await leave()
+        await hear("it's let go", isSilent)
+
+        const aside = { x: point.x + 100, y: point.y }
+        await (pointer === "mouse" ? mouse("mouseMoved", aside) : touch("touchMove", aside))
+        await sleep(100)
+        assert.deepEqual(await evaluate(`[${litKeys}, ${orbit}]`), [0, "translate(0 0) rotate(0)"])
+        await (pointer === "mouse" ? mouse("mouseReleased", point) : touch("touchCancel"))
+      }
+    }
+  }
+}
+
 // At this size the orbit crosses Lotus's six pearl dots on cobalt. Each covers 17.9 degrees of its
 // 60, which is 215 readings of 720, so the wave is a pulse whose harmonics are known.
 async function lowNoteAndOvertones() {
@@ -454,18 +488,12 @@ async function offlineForTheFirstNote() {
   await eventually("Undo still works", `document.querySelector("[aria-label=Room]").value`, room => room === "30")
 }
 
-async function middleOf(selector) {
-  const { x, y, width, height } = await evaluate(`document.querySelector("${selector}").getBoundingClientRect().toJSON()`)
-  return { button: "left", x: x + width / 2, y: y + height / 2 }
-}
-
 // The notes come from taps, Hold, the tune and a drag.
 async function playAndLetGo() {
   for (const letter of "adghcadcv") await tap(`Key${letter.toUpperCase()}`, letter)
   await sleep(500)
   await tap("KeyV", "v")
-  const middle = await middleOf(".slice")
-  for (const type of ["mousePressed", "mouseReleased"]) await page("Input.dispatchMouseEvent", { type, ...middle })
+  for (const type of ["mousePressed", "mouseReleased"]) await mouse(type, await middleOf(".slice"))
 }
 
 // Requests may fail at once. Or they may hang until after the next strike, and then arrive or fail.
@@ -568,6 +596,7 @@ const checks = [
   pitchAndSilence,
   mouseLostOnTheKeys,
   keyHeldThroughBack,
+  whateverIsHeldOnLeaving,
   lowNoteAndOvertones,
   roomAndVolume,
   mostlyAtALowSampleRate,
