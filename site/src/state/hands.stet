@@ -3,6 +3,7 @@ import extra/gestures
 import ../rules/geometry { Point, nearest, rim }
 import ../rules/orbit { Orbit }
 import ../rules/steering { Drag, Pinch, grip_at, rod_moved_to, rod_nudged, snapped }
+import ./absence
 import ./bench
 import ./player
 import ./studio
@@ -145,11 +146,10 @@ fn let_go() {
   player.release(:audition)
 }
 
-// A button that's let go in another window may never be reported.
 task watch_focus {
   run while @is_dragging
 
-  await Window.wait_for(["blur"])
+  await absence.wait_for_leaving()
   let_go()
 }
 

@@ -4,6 +4,7 @@ import ../rules/note { Note }
 import ../rules/piano
 import ../rules/spectrum { Percent }
 import ../rules/synth { Command }
+import ./absence
 import ./keys
 import ./mixer { Levels }
 import ./speaker { Speaker }
@@ -99,10 +100,9 @@ fn lift_hands() {
   keys.change((edit it) => it.release_where(holder => holder is :computer_key(_) | :pointer(_)))
 }
 
-// A key that's let go in another window is never reported.
 task watch_focus {
   loop {
-    await Window.wait_for(["blur"])
+    await absence.wait_for_leaving()
     lift_hands()
   }
 }

@@ -1,6 +1,7 @@
 // The piano keys. One element hears every pointer, so that a finger can slide from key to key.
 import ../rules/note { Note, is_sharp, note_name }
 import ../rules/piano { PianoKey }
+import ../state/absence
 import ../state/player
 
 // A narrower window has room for only one octave.
@@ -29,11 +30,10 @@ task watch_width {
   }
 }
 
-// A button that's let go in another window may never be reported.
 task watch_focus {
   run while not @fingers.is_empty()
 
-  await Window.wait_for(["blur"])
+  await absence.wait_for_leaving()
   @fingers = Map()
 }
 
