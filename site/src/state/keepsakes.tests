@@ -448,3 +448,18 @@ test "Undo and Redo end a discard only when they bring in another flower" {
     follows_the_model([:repeats, :take_lotus, :take_first, :discard, :undo, :repeats, :take_lotus])
   }
 }
+
+test "with storage full, I can discard another flower while mine stays on the slice" {
+  tab = open_tab("/")
+  keep_with_repeats(tab, "3")
+  tab.set_storage_full(true)
+  tab.type("Repeats", "5")
+  tab.click("Daisy")
+  expect tab.value("Repeats") == "5" and tab.has_text(css(".toasts"), "press the bin beside")
+  tab.click("Discard No. 1")
+  expect tab.value("Repeats") == "5"
+  tab.click("Daisy")
+  expect tab.value("Repeats") == "12"
+  tab.reload()
+  expect saved_variations(tab) == [Variation { repeats: 5 }]
+}
