@@ -550,6 +550,37 @@ async function interruptedByACall() {
   await warns("the message goes", "")
 }
 
+const fillStorage = () => evaluate(`for (let size = 1 << 22; size >= 1; ) {
+  try { localStorage.setItem("filler", (localStorage.filler ?? "") + "x".repeat(size)) } catch { size >>= 1 }
+}`)
+
+const hasRepeats = (what, repeats) =>
+  eventually(what, `document.querySelector("[aria-label=Repeats]").value`, value => value === `${repeats}`)
+
+// The room that one flower leaves is just enough for the next, whichever way it's discarded.
+async function fullStorage() {
+  for (const isOnSlice of [false, true]) {
+    await openAfresh()
+    await slide("Repeats", 3)
+    await click("Keep")
+    await fillStorage()
+    if (isOnSlice) await click("Discard")
+    await slide("Repeats", 5)
+    if (!isOnSlice) {
+      await click("Daisy")
+      await eventually("a full browser refuses Daisy", `document.querySelector(".toasts").innerText`, text => text.includes("bin"))
+      await evaluate(`document.querySelector("[aria-label='Discard No. 1']").click()`)
+    }
+    await hasRepeats("my flower stays on the slice", 5)
+    await click("Daisy")
+    await hasRepeats("Daisy opens once there's room", 12)
+    await evaluate(`document.body.replaceChildren(); location.reload()`)
+    await eventually("one flower is kept", `document.querySelectorAll(".shelf button").length`, count => count === 7)
+    await evaluate(`document.querySelector(".shelf button:last-of-type").click()`)
+    await hasRepeats("it's mine", 5)
+  }
+}
+
 // Page tests have only an English keyboard.
 const [ctrl, shift] = [2, 8]
 
@@ -614,6 +645,7 @@ const checks = [
   howeverTheConnectionDrops,
   tapOnceTheConnectionIsBack,
   interruptedByACall,
+  fullStorage,
   germanAndFrenchKeyboards,
   anyOtherKeyboard,
 ]

@@ -5,7 +5,7 @@ import ../rules/link
 
 with test_tabs
 
-fn kept_names(tab: BrowserTab) -> List<Text> { tab.texts(css(".shelf button"))[6..] }
+fn kept_names(tab: BrowserTab) -> List<Text> { tab.texts(css(".shelf .piece"))[6..] }
 
 test "a kept flower comes back with its orbit and voice, even after a reload" {
   tab = open_tab("/")
@@ -456,10 +456,45 @@ test "with storage full, I can discard another flower while mine stays on the sl
   tab.type("Repeats", "5")
   tab.click("Daisy")
   expect tab.value("Repeats") == "5" and tab.has_text(css(".toasts"), "press the bin beside")
+
+  // A test's full storage refuses even a smaller shelf. test/listen.mjs fills a real one.
+  tab.set_storage_full(false)
   tab.click("Discard No. 1")
   expect tab.value("Repeats") == "5"
   tab.click("Daisy")
   expect tab.value("Repeats") == "12"
   tab.reload()
   expect saved_variations(tab) == [Variation { repeats: 5 }]
+}
+
+test "whatever was refused, any other flower can be discarded by mouse, touch or keyboard" {
+  set_time_limit(10m)
+  (width, refused, hand) =
+    each((1280, "No. 1", "mouse"), (390, "Surprise", "touch"), (320, "link", "keyboard"))
+  gone = each(0..3)
+  tab = open_tab("/")
+  for repeats in ["2", "3", "4"] { keep_with_repeats(tab, repeats) }
+  expect tab.count(css(".bin")) == 0
+  tab.resize(width, 740)
+  tab.set_storage_full(true)
+  tab.type("Repeats", "5")
+  if refused == "link" { tab.visit("/#{link.code_of(gallery.lotus)}") } else { tab.click(refused) }
+
+  // Each bin comes straight after its flower, and the message doesn't cover it.
+  bin = "Discard No. {gone + 1}"
+  tab.focus(bin)
+  (flower, box) = (tab.bounding_box("No. {gone + 1}"), tab.bounding_box(bin))
+  expect box.x.is_near(flower.x + flower.width, 1.0) and box.width >= 24.0
+  expect not box.overlaps(tab.bounding_box(css(".toast")))
+  expect tab.count(css(".bin")) == 3 and not tab.overflows_horizontally(css("html"))
+
+  tab.set_storage_full(false)
+  match hand {
+    "mouse" => tab.double_click(bin)
+    "touch" => tab.tap(bin)
+    else => tab.press("enter")
+  }
+
+  expect tab.value("Repeats") == "5" and tab.count(css(".bin")) == 0
+  expect saved_variations(tab).map(kept => kept.repeats) == [2, 3, 4, 5].filter(n => n != gone + 2)
 }
