@@ -121,6 +121,7 @@ main {
 
 @media (width < 700px) {
   html { scroll-padding-bottom: 15rem }
+  .toasts { --toasts-inset: 8rem 1rem auto auto }
   .instrument > header { flex-wrap: wrap; row-gap: 0.4rem }
   h1 { flex-basis: calc(100% - 11.5rem); padding: 0; font-size: 1.5rem; white-space: nowrap }
   main { grid-template: "stage" auto "tools" auto "readouts" auto / minmax(0, 1fr); gap: 0.6rem }

@@ -22,6 +22,7 @@ data Surprises is Json { seeds: List<Int> = [] }
 live surprises = storage.slot("surprises", Surprises {}, shows_notice: false)
 
 pub live all = @saved.value
+pub live needs_room = @saved.has_failed
 
 fn is_on_shelf(patch: Patch) -> Bool {
   gallery.exhibits.any(exhibit => exhibit.patch == patch) or @all.any(kept => kept.patch == patch)
@@ -36,6 +37,8 @@ pub fn keep(patch: Patch) {
     })
   })
 }
+
+pub fn show_newest() { Window.scroll("shelf", 1_000_000, 0) }
 
 pub action discard(keepsake: Keepsake) {
   overlap if running
@@ -91,9 +94,10 @@ fn replace_own(patch: Patch, shelves_own: Bool) {
 
   if @saved.has_failed and has_wanted_glass() {
     toasts.show(
-      "This browser couldn't save the shelf, so your flower stays here. Discard another to make room, or Clear this one.",
+      "This browser couldn't save the shelf, so your flower stays here. To make room, press the bin beside another flower on the shelf. Or Clear this one.",
       kind: :warning,
     )
+    show_newest()
     return
   }
 

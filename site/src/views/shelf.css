@@ -20,7 +20,11 @@
 .piece[aria-pressed="true"] .disc { outline: 2px solid var(--glow); outline-offset: 1px }
 .vacant { border: 1px dashed #ffffff55; font-size: 1rem }
 
+/* A flower and its bin share one patch of color, so that it's plain which will go. */
+.piece:has(+ .bin) { border-radius: 0.6rem 0 0 0.6rem; background: var(--secondary) }
+.bin { flex: none; height: auto; margin: 0 0.25rem 0 -0.15rem; border-radius: 0 0.6rem 0.6rem 0; background: var(--secondary); color: var(--glow) }
+
 @media (width < 700px) {
   .shelf { flex: 1 1 50%; order: 1 }
-  .piece { order: 1 }
+  .piece, .bin { order: 1 }
 }

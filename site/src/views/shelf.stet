@@ -2,14 +2,17 @@
 import icons { Icon }
 import ../rules/gallery
 import ../rules/patch { Patch }
-import ../state/keepsakes
+import ../state/keepsakes { Keepsake }
 import ../state/studio
 import ./glass { Glass }
 
 pub view Shelf() {
-  <div id="shelf" class="shelf" role="group" aria-label="Flowers">
+  <div id="shelf" class="shelf" role="group" aria-label="Flowers" tabindex="-1">
     for exhibit in gallery.exhibits { <Piece name={exhibit.name} patch={exhibit.patch}/> }
-    for kept in keepsakes.all { <Piece name="No. {kept.number}" patch={kept.patch}/> }
+    for kept in keepsakes.all {
+      <Piece name="No. {kept.number}" patch={kept.patch}/>
+      if keepsakes.needs_room and kept.patch != studio.patch { <Bin kept={kept}/> }
+    }
   </div>
   <KeepButton/>
 }
@@ -20,7 +23,7 @@ view KeepButton() {
   fn toggle() {
     if @kept is some(kept) { return keepsakes.discard(kept) }
     keepsakes.keep(studio.patch)
-    Window.scroll("shelf", 1_000_000, 0)
+    keepsakes.show_newest()
   }
 
   // The second click of a double click would discard what the first had kept.
@@ -29,6 +32,19 @@ view KeepButton() {
       <Icon name={if @kept is none { icons.plus } else { icons.trash_2 }}/>
     </span>
     if @kept is none { "Keep" } else { "Discard" }
+  </button>
+}
+
+// While the shelf can't be saved, a kept flower may not open, so it's discarded where it is.
+view Bin(kept: Keepsake) {
+  // The second click of a double click would discard the flower that had moved up.
+  <button
+    class="ghost icon bin"
+    aria-label="Discard No. {kept.number}"
+    data-tip="Discard No. {kept.number}"
+    on.click={if event.click_count < 2 { keepsakes.discard(kept) }}
+  >
+    <Icon name={icons.trash_2}/>
   </button>
 }
 
