@@ -2,158 +2,11 @@
 // Plays the built page in Chromium, and measures what reaches the loudspeaker. Page tests can't,
 // since the audio thread doesn't run on their simulated clock.
 import assert from "node:assert"
-import { spawn } from "node:child_process"
-import { once } from "node:events"
-import { mkdtemp, readFile, rm } from "node:fs/promises"
-import { createServer } from "node:http"
-import { tmpdir } from "node:os"
-import { extname, join } from "node:path"
 import { setTimeout as sleep } from "node:timers/promises"
-
-const types = { ".html": "text/html", ".js": "text/javascript", ".mjs": "text/javascript", ".wasm": "application/wasm" }
-
-// A check can make some of the site's files fail to load.
-let isMissing = url => false
-
-// Or it can drop the connection. While this is a promise, requests hang.
-let isOffline = false
-
-const server = createServer(async (request, response) => {
-  if (await isOffline) return request.socket.destroy()
-  if (request.url === "/earlier") return response.writeHead(200, { "content-type": "text/html" }).end("Earlier")
-  const file = join(process.env.SITE, request.url === "/" ? "index.html" : request.url)
-  const body = isMissing(request.url) ? null : await readFile(file).catch(() => null)
-  response.writeHead(body ? 200 : 404, { "content-type": types[extname(file)] ?? "text/plain" })
-  response.end(body)
-}).listen(0, "127.0.0.1")
-await once(server, "listening")
-
-const profile = await mkdtemp(join(tmpdir(), "glass-flower-"))
-const flags = [
-  "--headless",
-  "--mute-audio",
-  "--window-size=1280,900",
-  "--remote-debugging-pipe",
-  `--user-data-dir=${profile}`,
-]
-if (process.getuid() === 0) flags.push("--no-sandbox")
-const chromium = spawn(process.env.CHROME_PATH || "chromium", flags, {
-  stdio: ["ignore", "ignore", "ignore", "pipe", "pipe"],
-  timeout: 400_000,
-})
-const exited = once(chromium, "exit").finally(() => server.close())
-
-// The DevTools protocol is JSON, with a zero byte after each message.
-const waiting = []
-let unread = ""
-chromium.stdio[4].on("data", chunk => {
-  const messages = (unread + chunk).split("\0")
-  unread = messages.pop()
-  for (const { id, result } of messages.map(text => JSON.parse(text))) waiting[id]?.(result)
-})
-
-function call(method, params, sessionId) {
-  return new Promise(resolve => {
-    const id = waiting.push(resolve) - 1
-    chromium.stdio[3].write(JSON.stringify({ id, method, params, sessionId }) + "\0")
-  })
-}
-
-// This runs in the page, and copies whatever is connected to the loudspeaker. The synthesizer is the
-// same on both sides, so their difference is the room's echo. The audio thread works that out, since
-// two sides that were read one after the other might be out of step.
-function eavesdrop() {
-  const connect = AudioNode.prototype.connect
-  let stereo, ears = []
-
-  // Each look covers over half a second, so `peak` misses no sample.
-  window.peak = 0
-  const meter = analyser => setInterval(() => {
-    const samples = new Float32Array(analyser.fftSize)
-    analyser.getFloatTimeDomainData(samples)
-    for (const sample of samples) window.peak = Math.max(window.peak, Math.abs(sample))
-  }, 100)
-
-  AudioNode.prototype.connect = function (target, ...rest) {
-    if (target === this.context.destination) {
-      if (!stereo) {
-        window.audio = this.context
-        stereo = new GainNode(audio, { channelCount: 2, channelCountMode: "explicit" })
-        const sides = stereo.connect(new ChannelSplitterNode(audio))
-        ears = [0, 1].map(() => sides.connect(new AnalyserNode(audio, { fftSize: 8192 }), 0))
-        sides.connect(new GainNode(audio, { gain: -1 }), 1).connect(ears[1])
-        for (const side of [0, 1]) meter(sides.connect(new AnalyserNode(audio, { fftSize: 32768 }), side))
-      }
-      connect.call(this, stereo)
-    }
-    return connect.call(this, target, ...rest)
-  }
-  window.listen = () => {
-    const [left, difference] = [0, 1].map(ear => {
-      const samples = new Float32Array(8192)
-      ears[ear]?.getFloatTimeDomainData(samples)
-      return [...samples]
-    })
-    return { rate: window.audio?.sampleRate, time: window.audio?.currentTime, left, difference }
-  }
-}
-
-const { targetId } = await call("Target.createTarget", { url: "about:blank" })
-const { sessionId } = await call("Target.attachToTarget", { targetId, flatten: true })
-const page = (method, params) => call(method, params, sessionId)
-
-async function evaluate(expression) {
-  return (await page("Runtime.evaluate", { expression, returnByValue: true }))?.result.value
-}
-
-// `code` is a key's place, and `key` is what it's marked.
-const strike = (type, code, key, modifiers = 0) => page("Input.dispatchKeyEvent", { type, code, key, modifiers })
-
-const key = (type, letter) => strike(type, `Key${letter.toUpperCase()}`, letter)
-
-const keyA4 = type => key(type, "h")
-
-const loseFocus = () => evaluate(`window.dispatchEvent(new Event("blur"))`)
-
-const slide = (label, value) => evaluate(`{
-  const slider = document.querySelector('input[aria-label="${label}"]')
-  slider.value = ${value}
-  slider.dispatchEvent(new Event("input", { bubbles: true }))
-}`)
-
-// Returns the first value that's as it should be.
-async function eventually(what, expression, holds) {
-  for (const deadline = Date.now() + 20_000; Date.now() < deadline; await sleep(100)) {
-    const value = await evaluate(expression)
-    if (!holds(value)) continue
-    console.log(`ok: ${what}`)
-    return value
-  }
-  throw new Error(`never true: ${what}`)
-}
-
-const hear = (what, holds) => eventually(what, "listen()", holds)
-
-async function openAfresh() {
-  await evaluate(`document.body.replaceChildren(); localStorage.clear(); sessionStorage.clear()`)
-  await page("Page.navigate", { url: `http://127.0.0.1:${server.address().port}/` })
-  await eventually("the page loads", `!!document.querySelector(".piano")`, Boolean)
-}
-
-function loudnessAt({ rate, left }, hertz, samples = left) {
-  let cosine = 0, sine = 0
-  samples.forEach((sample, i) => {
-    const faded = sample * Math.sin(Math.PI * i / samples.length) ** 2
-    cosine += faded * Math.cos(2 * Math.PI * hertz * i / rate)
-    sine += faded * Math.sin(2 * Math.PI * hertz * i / rate)
-  })
-  return 4 * Math.hypot(cosine, sine) / samples.length
-}
-
-const isA4 = sound =>
-  loudnessAt(sound, 440) > 0.01 && [73.3, 220, 415, 466].every(hertz => loudnessAt(sound, hertz) < 0.001)
-const isSilent = ({ left, difference }) => [...left, ...difference].every(sample => Math.abs(sample) < 1e-6)
-const isAbout = (measured, expected) => Math.abs(measured / expected - 1) < 0.01
+import {
+  click, ctrl, evaluate, eventually, hear, isA4, isAbout, isSilent, key, keyA4, litKeys, loseFocus,
+  loudnessAt, network, page, run, shift, slide, strike, tap, warning, warns,
+} from "./support/chromium.mjs"
 
 const echoOfA4 = sound => loudnessAt(sound, 440, sound.difference)
 
@@ -192,69 +45,6 @@ async function mouseLostOnTheKeys() {
   await page("Input.dispatchMouseEvent", { type: "mousePressed", ...onA4 })
   await hear("the mouse then plays only when it's pressed again", isA4)
   await page("Input.dispatchMouseEvent", { type: "mouseReleased", ...onA4 })
-}
-
-// Goes Back, lets go there, and comes Forward to the same page, which the browser has kept.
-async function leaveAndReturn(letGo) {
-  await evaluate(`window.isKept = true; history.back()`)
-  await eventually("Back leaves the page", "location.pathname", path => path === "/earlier")
-  await letGo()
-  await evaluate(`history.forward()`)
-  await eventually("Forward brings it back as it was", "window.isKept", Boolean)
-}
-
-async function openFromAnotherPage() {
-  await page("Page.navigate", { url: `http://127.0.0.1:${server.address().port}/earlier` })
-  await eventually("another page loads", "location.pathname", path => path === "/earlier")
-  await openAfresh()
-  await slide("Room", 0)
-}
-
-const litKeys = `document.querySelectorAll(".piano [aria-pressed=true]").length`
-
-async function keyHeldThroughBack() {
-  await openFromAnotherPage()
-  await keyA4("keyDown")
-  await hear("H plays A4", isA4)
-  await leaveAndReturn(() => keyA4("keyUp"))
-  assert.equal(await evaluate(litKeys), 0)
-  await hear("the key that was let go on the other page isn't stuck", isSilent)
-  await keyA4("keyDown")
-  await hear("it plays again", isA4)
-}
-
-async function middleOf(selector) {
-  const { x, y, width, height } = await evaluate(`document.querySelector("${selector}").getBoundingClientRect().toJSON()`)
-  return { button: "left", x: x + width / 2, y: y + height / 2 }
-}
-
-const mouse = (type, point) => page("Input.dispatchMouseEvent", { type, ...point })
-const touch = (type, ...points) =>
-  page("Input.dispatchTouchEvent", { type, touchPoints: points.map(({ x, y }) => ({ x, y })) })
-
-// The page is never told that any of these has been let go.
-async function whateverIsHeldOnLeaving() {
-  const orbit = `document.querySelector(".orbit").getAttribute("transform")`
-  for (const leave of [loseFocus, () => leaveAndReturn(() => {})]) {
-    for (const pointer of ["mouse", "finger"]) {
-      for (const selector of ["[aria-label=F4]", ".slice"]) {
-        await openFromAnotherPage()
-        await tap("KeyB", "b")  // A finger that hasn't lifted isn't enough for a browser to allow sound.
-        const point = await middleOf(selector)
-        await (pointer === "mouse" ? mouse("mousePressed", point) : touch("touchStart", point))
-        await hear(`a ${pointer} on ${selector} sounds`, sound => !isSilent(sound))
-        if (selector !== ".slice") await keyA4("keyDown")
-        await leave()
-        await hear("it's let go", isSilent)
-
-        const aside = { x: point.x + 100, y: point.y }
-        await (pointer === "mouse" ? mouse("mouseMoved", aside) : touch("touchMove", aside))
-        await sleep(100)
-        assert.deepEqual(await evaluate(`[${litKeys}, ${orbit}]`), [0, "translate(0 0) rotate(0)"])
-        await (pointer === "mouse" ? mouse("mouseReleased", point) : touch("touchCancel"))
-      }
-    }
-  }
 }
 
 // At this size the orbit crosses Lotus's six pearl dots on cobalt. Each covers 17.9 degrees of its
@@ -356,9 +146,6 @@ async function orbitOnAnOutline() {
   await hear("it sounds once the orbit crosses the outline", sound => !isSilent(sound))
 }
 
-const click = words => evaluate(`[...document.querySelectorAll("button, label")]
-  .find(control => control.innerText.trim() === "${words}").click()`)
-
 // As one A4 sounds with Volume at 80.
 const hasStrengths = (first, second) => sound =>
   isAbout(loudnessAt(sound, 440), 0.128 * first) && isAbout(loudnessAt(sound, 880), 0.128 * second)
@@ -440,17 +227,13 @@ async function everyKeyOnTheHeaviestTrip() {
 }
 
 async function travelWithoutItsWorker() {
-  isMissing = url => url.includes("worker") || url.endsWith(".wasm")
+  network.isMissing = url => url.includes("worker") || url.endsWith(".wasm")
   await slide("Room", 0)
   await click("Travel")
   await keyA4("keyDown")
   await hear("a note travels even if the worker can't be loaded", isAtLotusEnd)
-  isMissing = url => false
+  network.isMissing = url => false
 }
-
-const warning = `document.querySelector(".play-bar [role=alert]")?.innerText ?? ""`
-
-const warns = (what, message) => eventually(what, warning, text => text === message)
 
 async function withoutWebAudio() {
   await evaluate(`delete window.AudioContext`)
@@ -466,69 +249,6 @@ async function withoutAudioThread() {
   await keyA4("keyDown")
   await warns("with no audio thread, the page advises https",
     "This browser couldn't start the sound. Check that the page's address begins with https.")
-}
-
-const connectionWarning = "The sound hasn't loaded. Check your connection, and play a key to try again."
-
-const hasA4Alone = sound => isAbout(loudnessAt(sound, 440), 0.128 * 0.854) && loudnessAt(sound, 261.6) < 0.001
-
-async function offlineForTheFirstNote() {
-  await slide("Room", 0)
-  await evaluate(`document.querySelector("[aria-label=Room]").dispatchEvent(new Event("change", { bubbles: true }))`)
-  isOffline = true
-  await tap("KeyA", "a")
-  await warns("with no connection, the page says so", connectionWarning)
-  isOffline = false
-  await keyA4("keyDown")
-  await hear("the next note sounds once the connection is back", hasA4Alone)
-  await warns("the warning goes", "")
-  await keyA4("keyUp")
-  await hear("it fades to silence", isSilent)
-  await tap("KeyZ", "z", ctrl)
-  await eventually("Undo still works", `document.querySelector("[aria-label=Room]").value`, room => room === "30")
-}
-
-// The notes come from taps, Hold, the tune and a drag.
-async function playAndLetGo() {
-  for (const letter of "adghcadcv") await tap(`Key${letter.toUpperCase()}`, letter)
-  await sleep(500)
-  await tap("KeyV", "v")
-  for (const type of ["mousePressed", "mouseReleased"]) await mouse(type, await middleOf(".slice"))
-}
-
-// Requests may fail at once. Or they may hang until after the next strike, and then arrive or fail.
-async function howeverTheConnectionDrops() {
-  for (const outcome of ["fails", "hangs and arrives", "hangs and fails"]) {
-    await openAfresh()
-    const hang = Promise.withResolvers()
-    isOffline = outcome === "fails" || hang.promise
-    await slide("Size", 240)
-    await key("keyDown", "s")
-    await warns(`the connection ${outcome}, and the page says so`, connectionWarning)
-    await key("keyUp", "s")
-    await playAndLetGo()
-    for (const [label, value] of [["Size", 480], ["Room", 0]]) await slide(label, value)
-    await sleep(300)
-    assert.equal(await evaluate(warning), connectionWarning)
-
-    isOffline = false
-    await keyA4("keyDown")
-    hang.resolve(outcome === "hangs and fails")
-    const { left } = await hear("the next note has the latest sound", hasA4Alone)
-    await warns("the warning goes", "")
-    await keyA4("keyUp")
-    await hear("nothing sticks", isSilent)
-    assert(await evaluate("peak") < 1.02 * Math.max(...left.map(Math.abs)), "a note sounded late")
-  }
-}
-
-async function tapOnceTheConnectionIsBack() {
-  isOffline = true
-  await tap("KeyA", "a")
-  await warns("the first tap finds no connection", connectionWarning)
-  isOffline = false
-  await tap("KeyH", "h")
-  await eventually("even a short tap is then heard", "peak", peak => peak > 0.05)
 }
 
 // During a call, a phone suspends the sound and refuses to resume it. It comes back afterward.
@@ -550,44 +270,7 @@ async function interruptedByACall() {
   await warns("the message goes", "")
 }
 
-const fillStorage = () => evaluate(`for (let size = 1 << 22; size >= 1; ) {
-  try { localStorage.setItem("filler", (localStorage.filler ?? "") + "x".repeat(size)) } catch { size >>= 1 }
-}`)
-
-const hasRepeats = (what, repeats) =>
-  eventually(what, `document.querySelector("[aria-label=Repeats]").value`, value => value === `${repeats}`)
-
-// The room that one flower leaves is just enough for the next, whichever way it's discarded.
-async function fullStorage() {
-  for (const isOnSlice of [false, true]) {
-    await openAfresh()
-    await slide("Repeats", 3)
-    await click("Keep")
-    await fillStorage()
-    if (isOnSlice) await click("Discard")
-    await slide("Repeats", 5)
-    if (!isOnSlice) {
-      await click("Daisy")
-      await eventually("a full browser refuses Daisy", `document.querySelector(".toasts").innerText`, text => text.includes("bin"))
-      await evaluate(`document.querySelector("[aria-label='Discard No. 1']").click()`)
-    }
-    await hasRepeats("my flower stays on the slice", 5)
-    await click("Daisy")
-    await hasRepeats("Daisy opens once there's room", 12)
-    await evaluate(`document.body.replaceChildren(); location.reload()`)
-    await eventually("one flower is kept", `document.querySelectorAll(".shelf button").length`, count => count === 7)
-    await evaluate(`document.querySelector(".shelf button:last-of-type").click()`)
-    await hasRepeats("it's mine", 5)
-  }
-}
-
 // Page tests have only an English keyboard.
-const [ctrl, shift] = [2, 8]
-
-async function tap(...which) {
-  for (const type of ["keyDown", "keyUp"]) await strike(type, ...which)
-}
-
 const controls = `[
   document.querySelector(".octave").innerText.trim(),
   document.querySelector(".hold input").checked ? "Hold" : "no Hold",
@@ -623,11 +306,9 @@ async function anyOtherKeyboard() {
   }
 }
 
-const checks = [
+await run([
   pitchAndSilence,
   mouseLostOnTheKeys,
-  keyHeldThroughBack,
-  whateverIsHeldOnLeaving,
   lowNoteAndOvertones,
   roomAndVolume,
   mostlyAtALowSampleRate,
@@ -641,24 +322,7 @@ const checks = [
   travelWithoutItsWorker,
   withoutWebAudio,
   withoutAudioThread,
-  offlineForTheFirstNote,
-  howeverTheConnectionDrops,
-  tapOnceTheConnectionIsBack,
   interruptedByACall,
-  fullStorage,
   germanAndFrenchKeyboards,
   anyOtherKeyboard,
-]
-
-try {
-  await page("Page.enable")
-  await page("Page.addScriptToEvaluateOnNewDocument", { source: `(${eavesdrop})()` })
-  for (const check of checks) {
-    await openAfresh()
-    await check()
-  }
-} finally {
-  call("Browser.close")
-  await exited
-  await rm(profile, { recursive: true, force: true, maxRetries: 10 })
-}
+])

@@ -457,7 +457,7 @@ test "with storage full, I can discard another flower while mine stays on the sl
   tab.click("Daisy")
   expect tab.value("Repeats") == "5" and tab.has_text(css(".toasts"), "press the bin beside")
 
-  // A test's full storage refuses even a smaller shelf. test/listen.mjs fills a real one.
+  // A test's full storage refuses even a smaller shelf. test/mishaps.mjs fills a real one.
   tab.set_storage_full(false)
   tab.click("Discard No. 1")
   expect tab.value("Repeats") == "5"
