@@ -268,6 +268,12 @@ test "a discarded flower stays on the slice and off the shelf, after a reload or
   expect tab.is_enabled("Undo") and kept_names(tab).is_empty()
 }
 
+test "a link that opens in a new tab doesn't bring back a discarded flower" {
+  open_discarded().close()
+  tab = open_tab("/#{link.code_of(gallery.lotus)}")
+  expect tab.value("Repeats") == "6" and kept_names(tab).is_empty()
+}
+
 test "a discarded flower is shelved once it's changed, and so is the same glass if it's made again" {
   tab = open_discarded()
   tab.type("Repeats", "4")
