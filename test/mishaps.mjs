@@ -34,6 +34,22 @@ async function keyHeldThroughBack() {
   await hear("it plays again", isA4)
 }
 
+async function holdOutlastsBack() {
+  await openFromAnotherPage()
+  await click("Hold")
+  await tap("KeyH", "h")
+  await hear("Hold keeps A4", hasA4Alone)
+  await leaveAndReturn(() => {})
+  assert.equal(await evaluate(litKeys), 1)
+  assert.equal(await evaluate(`document.querySelector("[aria-label=A4]").ariaPressed`), "true")
+  const back = await evaluate("audio.currentTime")
+  await hear("it goes on after Back and Forward", sound => sound.time > back + 0.5 && hasA4Alone(sound))
+  await click("Hold")
+  assert.equal(await evaluate(litKeys), 0)
+  const off = await evaluate("audio.currentTime")
+  assert(isSilent(await hear("Hold has been off for a second", sound => sound.time > off + 1)))
+}
+
 async function middleOf(selector) {
   const { x, y, width, height } = await evaluate(`document.querySelector("${selector}").getBoundingClientRect().toJSON()`)
   return { button: "left", x: x + width / 2, y: y + height / 2 }
@@ -131,6 +147,27 @@ async function tapOnceTheConnectionIsBack() {
   await eventually("even a short tap is then heard", "peak", peak => peak > 0.05)
 }
 
+// A busy machine can only make it seem slower, so the best try counts.
+async function holdThroughADroppedConnection() {
+  let delay = Infinity
+  for (let tries = 0; tries < 5 && delay >= 1000; tries++) {
+    await openAfresh()
+    await slide("Room", 0)
+    await click("Hold")
+    network.isOffline = true
+    await tap("KeyH", "h")
+    await warns("a held note finds no connection", connectionWarning)
+    network.isOffline = false
+    const start = Date.now()
+    await tap("KeyK", "k")
+    await hear("it sounds along with the next", sound =>
+      [440, 523.25].every(hertz => isAbout(loudnessAt(sound, hertz), 0.128 * 0.854)))
+    delay = Date.now() - start
+    assert.equal(await evaluate(warning), "")
+  }
+  assert(delay < 1000, `the notes took ${delay} ms`)
+}
+
 const fillStorage = () => evaluate(`for (let size = 1 << 22; size >= 1; ) {
   try { localStorage.setItem("filler", (localStorage.filler ?? "") + "x".repeat(size)) } catch { size >>= 1 }
 }`)
@@ -164,9 +201,11 @@ async function fullStorage() {
 
 await run([
   keyHeldThroughBack,
+  holdOutlastsBack,
   whateverIsHeldOnLeaving,
   offlineForTheFirstNote,
   howeverTheConnectionDrops,
   tapOnceTheConnectionIsBack,
+  holdThroughADroppedConnection,
   fullStorage,
 ])

@@ -1,7 +1,9 @@
 import math { tau }
 import random
 import test_tabs { BrowserTab, css, open_tab, wait }
-import ../helpers { FakeSpeaker, drawn_orbit, heard_tone, lap_summary, pull, shown_patch, sounding }
+import ../helpers {
+  FakeSpeaker, drawn_ends, drawn_orbit, heard_tone, lap_summary, pull, shown_patch, sounding,
+}
 import ../rules/gallery
 import ../rules/link
 import ../rules/orbit { Orbit }
@@ -158,6 +160,17 @@ test "a small orbit can be spread where it is, and one finger still brings it" {
   tab.finger_down("The slice", -500.0, 0.0)
   tab.finger_up()
   expect drawn_orbit(tab) == "translate(-500 0) rotate(0) 200 by 200"
+}
+
+test "a pinch sizes only the chosen end, as one step to undo" {
+  set_time_limit(2m)
+  (tab, pixel) = open_on_phone()
+  for control in ["Travel", "End"] { tab.click(control) }
+  pinch(tab, 100.0 * pixel, 150.0 * pixel)
+  start = "translate(0 0) rotate(0) 480 by 480"
+  expect drawn_ends(tab) == [start, "translate(0 0) rotate(0) 360 by 360"]
+  tab.click("Undo")
+  expect drawn_ends(tab) == [start, "translate(0 0) rotate(0) 240 by 240"]
 }
 
 fn open_with_orbit(orbit: Orbit) -> (BrowserTab, F64) {

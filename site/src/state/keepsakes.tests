@@ -289,6 +289,61 @@ test "a discarded flower is shelved once it's changed, and so is the same glass 
   }
 }
 
+test "a discard outlasts Clear and Undo" {
+  tab = open_discarded()
+  for label in ["Clear", "Undo"] { tab.click(label) }
+  expect rod_count(tab) == 6 and tab.value("Repeats") == "3"
+  tab.click("Daisy")
+  expect tab.value("Repeats") == "12" and kept_names(tab).is_empty()
+}
+
+test "a discarded flower whose sound is new is shelved by a link, and not by another flower" {
+  tab = open_discarded()
+  tab.type("Melt", "80")
+  if each(true, false) {
+    tab.click("Daisy")
+    expect tab.value("Repeats") == "12" and kept_names(tab).is_empty()
+  } else {
+    tab.visit("/#{link.code_of(gallery.exhibits[2].patch)}")
+    expect tab.value("Repeats") == "5" and kept_names(tab) == ["No. 1"]
+    tab.click("No. 1")
+    expect tab.value("Repeats") == "3" and tab.value("Melt") == "80"
+  }
+}
+
+// These are what an earlier build saved after Repeats 3, Keep, Repeats 4, Keep and Discard.
+const old_patch = `{"flower":{"repeats":4,"ground":"cobalt","layers":[{"id":0,"rod":{"color":"ink","radius":860,"stretch":100,"distance":0,"angle":0}},{"id":1,"rod":{"color":"aqua","casing":"jade","radius":135,"stretch":230,"distance":620,"angle":3600}},{"id":2,"rod":{"color":"ruby","casing":"pearl","radius":175,"stretch":210,"distance":440,"angle":0}},{"id":3,"rod":{"color":"amber","casing":"pearl","radius":55,"stretch":100,"distance":895,"angle":0}},{"id":4,"rod":{"color":"amber","casing":"cobalt","radius":190,"stretch":100,"distance":0,"angle":0}},{"id":5,"rod":{"color":"pearl","radius":24,"stretch":100,"distance":154,"angle":3600}}]},"orbit":{"x":0,"y":0,"radius":480,"squeeze":0,"tilt":0},"shaping":{"breath":0,"melt":25,"body":0,"attack":10,"release":35,"room":30},"travel":{"is_on":false,"time":100,"returns":false}}`
+const old_shelf = `[{"number":1,"patch":` + old_patch.replace(`"repeats":4`, `"repeats":3`) + `}]`
+const old_discard = "v139.3437347837_4.0_0.0.480.0.0_0.25.10.35.30_3.-1.860.100.0.0_1.2.135.230.620.3600_6.4.175.210.440.0_5.4.55.100.895.0_5.0.190.100.0.0_4.-1.24.100.154.3600"
+
+test "a discard that an earlier build saved still holds, in the same tab or a new one" {
+  var tab = open_tab("/")
+  tab.store(:local, "shelf", old_shelf, is_heard: false)
+  for (key, text) in [("patch", old_patch[..]), ("discarded", old_discard[..])] {
+    tab.store(:local, key, text, is_heard: false)
+    tab.store(:session, key, text, is_heard: false)
+  }
+
+  if each(true, false) { tab.reload() } else { tab = open_tab("/") }
+  expect tab.value("Repeats") == "4"
+  tab.click("Daisy")
+  expect kept_names(tab) == ["No. 1"]
+  tab.click("No. 1")
+  expect tab.value("Repeats") == "3"
+}
+
+test "a tab that already had the flower still shelves it, and its reload doesn't end the discard" {
+  first = open_tab("/")
+  keep_with_repeats(first, "3")
+  second = open_tab("/")
+  first.click("Discard")
+  second.reload()
+  open_tab("/").click("Daisy")
+  expect kept_names(first).is_empty()
+  second.click("Daisy")
+  expect kept_names(first) == ["No. 1"]
+}
+
 // A model of the shelf's rules, for flowers that are Lotus but for their repeats and their Melt.
 // `arrival` goes up each time that one flower replaces another.
 data Variation { repeats: Int = 6, melt: Int = 25 }

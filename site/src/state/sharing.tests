@@ -96,3 +96,19 @@ test "Lotus's link is refused wherever it's cut, and leaves Daisy and the shelf 
   tab.visit("/#{lotus}")
   expect tab.texts(css(".shelf [aria-pressed=true]")) == ["Lotus"]
 }
+
+test "a link carries Body, and Travel's settings even while it's off" {
+  mine = open_tab("/")
+  for control in ["Travel", "End", "Return"] { mine.click(control) }
+  for (label, position) in [("Size", "800"), ("Time", "130")] { mine.type(label, position) }
+  mine.click("Travel")
+  mine.type("Body", "40")
+  code = shown_patch(mine)
+  expect code.starts_with("v160.1401939927_6.0_0.0.480.0.0_")
+  expect code.ends_with(".3600t0.250.1.0.0.800.0b40")
+
+  theirs = open_tab("/#{code}", browser: "friend")
+  for control in ["Travel", "End"] { theirs.click(control) }
+  expect ["Size", "Time", "Body"].map(label => theirs.attribute(label, "aria-valuetext"))
+    == ["80.0%", "2.50 s", "40%"]
+}
