@@ -4,8 +4,8 @@
 import assert from "node:assert"
 import { setTimeout as sleep } from "node:timers/promises"
 import {
-  click, ctrl, evaluate, eventually, hear, isA4, isAbout, isSilent, key, keyA4, litKeys, loseFocus,
-  loudnessAt, network, page, run, shift, slide, strike, tap, warning, warns,
+  boxOf, click, ctrl, evaluate, eventually, hasStrength, hear, isA4, isAbout, isSilent, key, keyA4, litKeys,
+  loseFocus, loudnessAt, middleOf, mouse, network, run, shift, slide, strike, tap, warning, warns,
 } from "./support/chromium.mjs"
 
 const echoOfA4 = sound => loudnessAt(sound, 440, sound.difference)
@@ -21,30 +21,29 @@ async function pitchAndSilence() {
   await loseFocus()
   await hear("the note ends when the window loses the focus", isSilent)
 
-  const { x, y, width } = await evaluate(`document.querySelector(".slice").getBoundingClientRect().toJSON()`)
-  const middle = { button: "left", x: x + width / 2, y: y + width / 2 }
-  await page("Input.dispatchMouseEvent", { type: "mousePressed", ...middle })
+  const middle = await middleOf(".slice")
+  await mouse("mousePressed", middle)
   await hear("holding the orbit sounds the last note", isA4)
   await loseFocus()
   await hear("that ends with the focus too", isSilent)
-  await page("Input.dispatchMouseEvent", { type: "mouseReleased", ...middle })
+  await mouse("mouseReleased", middle)
 }
 
 // A button that's let go in another window may never be reported.
 async function mouseLostOnTheKeys() {
-  const { x, width, bottom } = await evaluate(`document.querySelector("[aria-label=A4]").getBoundingClientRect().toJSON()`)
-  const onA4 = { button: "left", x: x + width / 2, y: bottom - 6 }
+  const { x, width, bottom } = await boxOf("[aria-label=A4]")
+  const onA4 = { x: x + width / 2, y: bottom - 6 }
   await slide("Room", 0)
-  await page("Input.dispatchMouseEvent", { type: "mousePressed", ...onA4 })
+  await mouse("mousePressed", onA4)
   await hear("the mouse plays a key", isA4)
   await loseFocus()
   await hear("its note ends with the focus", isSilent)
-  await page("Input.dispatchMouseEvent", { type: "mouseMoved", x: onA4.x + width, y: onA4.y })
+  await mouse("mouseMoved", { x: onA4.x + width, y: onA4.y })
   await sleep(200)
   assert.equal(await evaluate(litKeys), 0)
-  await page("Input.dispatchMouseEvent", { type: "mousePressed", ...onA4 })
+  await mouse("mousePressed", onA4)
   await hear("the mouse then plays only when it's pressed again", isA4)
-  await page("Input.dispatchMouseEvent", { type: "mouseReleased", ...onA4 })
+  await mouse("mouseReleased", onA4)
 }
 
 // At this size the orbit crosses Lotus's six pearl dots on cobalt. Each covers 17.9 degrees of its
@@ -53,9 +52,8 @@ async function lowNoteAndOvertones() {
   for (const [label, value] of [["Size", 154], ["Melt", 0], ["Room", 0]]) await slide(label, value)
   for (const letter of "zza") await key("keyDown", letter)
   const inPulse = number => Math.abs(Math.sin(Math.PI * number * 215 / 720)) * 8 / (3 * Math.PI * number)
-  const gain = 0.2 * 0.8 ** 2  // One note, with Volume at 80.
   await hear("C2 is 65.4 Hz, with its overtones up to the 48th", sound =>
-    [1, 2, 5, 18, 32, 35, 48].every(number => isAbout(loudnessAt(sound, number * 65.406), gain * inPulse(number))))
+    [1, 2, 5, 18, 32, 35, 48].every(number => hasStrength(sound, number * 65.406, inPulse(number))))
 }
 
 async function roomAndVolume() {
@@ -146,9 +144,8 @@ async function orbitOnAnOutline() {
   await hear("it sounds once the orbit crosses the outline", sound => !isSilent(sound))
 }
 
-// As one A4 sounds with Volume at 80.
-const hasStrengths = (first, second) => sound =>
-  isAbout(loudnessAt(sound, 440), 0.128 * first) && isAbout(loudnessAt(sound, 880), 0.128 * second)
+// Those of A4's own pitch and its first overtone.
+const hasStrengths = (first, second) => sound => hasStrength(sound, 440, first) && hasStrength(sound, 880, second)
 
 const isAtLotusEnd = hasStrengths(0.301, 0.182)
 
@@ -174,11 +171,11 @@ async function bodyStillAndTraveling() {
   for (const [label, value] of [["Room", 0], ["Squeeze", 2], ["Body", 50]]) await slide(label, value)
   await keyA4("keyDown")
   await hear("Body brings up a squeezed Lotus's pitch, and nothing else", sound =>
-    isAbout(loudnessAt(sound, 440), 0.128 * 0.5) && isAbout(loudnessAt(sound, 1320), 0.128 * 0.83))
+    hasStrength(sound, 440, 0.5) && hasStrength(sound, 1320, 0.83))
   await slide("Squeeze", 0)
   for (const words of ["Travel", "End"]) await click(words)
   await slide("Size", 800)
-  const hasPitch = strength => sound => isAbout(loudnessAt(sound, 440), 0.128 * strength)
+  const hasPitch = strength => sound => hasStrength(sound, 440, strength)
   await eventually("the note reaches End", `document.querySelector(".passing .track")?.getAttribute("ry")`, size => size === "800")
   await hear("End has Body too", hasPitch(0.5))
   await slide("Body", 0)

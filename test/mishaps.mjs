@@ -3,9 +3,11 @@
 import assert from "node:assert"
 import { setTimeout as sleep } from "node:timers/promises"
 import {
-  click, ctrl, evaluate, eventually, hear, isA4, isAbout, isSilent, key, keyA4, litKeys, loseFocus,
-  loudnessAt, network, openAfresh, origin, page, run, slide, tap, warning, warns,
+  click, ctrl, evaluate, eventually, hasStrength, hear, isA4, isSilent, key, keyA4, litKeys, loseFocus,
+  loudnessAt, middleOf, mouse, network, openAfresh, origin, page, run, slide, tap, touch, warning, warns,
 } from "./support/chromium.mjs"
+
+const hasA4Alone = sound => hasStrength(sound, 440, 0.854) && loudnessAt(sound, 261.6) < 0.001
 
 // Goes Back, lets go there, and comes Forward to the same page, which the browser has kept.
 async function leaveAndReturn(letGo) {
@@ -50,15 +52,6 @@ async function holdOutlastsBack() {
   assert(isSilent(await hear("Hold has been off for a second", sound => sound.time > off + 1)))
 }
 
-async function middleOf(selector) {
-  const { x, y, width, height } = await evaluate(`document.querySelector("${selector}").getBoundingClientRect().toJSON()`)
-  return { button: "left", x: x + width / 2, y: y + height / 2 }
-}
-
-const mouse = (type, point) => page("Input.dispatchMouseEvent", { type, ...point })
-const touch = (type, ...points) =>
-  page("Input.dispatchTouchEvent", { type, touchPoints: points.map(({ x, y }) => ({ x, y })) })
-
 // The page is never told that any of these has been let go.
 async function whateverIsHeldOnLeaving() {
   const orbit = `document.querySelector(".orbit").getAttribute("transform")`
@@ -85,8 +78,6 @@ async function whateverIsHeldOnLeaving() {
 }
 
 const connectionWarning = "The sound hasn't loaded. Check your connection, and play a key to try again."
-
-const hasA4Alone = sound => isAbout(loudnessAt(sound, 440), 0.128 * 0.854) && loudnessAt(sound, 261.6) < 0.001
 
 async function offlineForTheFirstNote() {
   await slide("Room", 0)
@@ -160,8 +151,7 @@ async function holdThroughADroppedConnection() {
     network.isOffline = false
     const start = Date.now()
     await tap("KeyK", "k")
-    await hear("it sounds along with the next", sound =>
-      [440, 523.25].every(hertz => isAbout(loudnessAt(sound, hertz), 0.128 * 0.854)))
+    await hear("it sounds along with the next", sound => [440, 523.25].every(hertz => hasStrength(sound, hertz, 0.854)))
     delay = Date.now() - start
     assert.equal(await evaluate(warning), "")
   }

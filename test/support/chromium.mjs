@@ -109,6 +109,18 @@ export const key = (type, letter) => strike(type, `Key${letter.toUpperCase()}`, 
 
 export const keyA4 = type => key(type, "h")
 
+export const boxOf = selector => evaluate(`document.querySelector("${selector}").getBoundingClientRect().toJSON()`)
+
+export async function middleOf(selector) {
+  const { x, y, width, height } = await boxOf(selector)
+  return { x: x + width / 2, y: y + height / 2 }
+}
+
+export const mouse = (type, point) =>
+  page("Input.dispatchMouseEvent", { type, button: type === "mouseMoved" ? "none" : "left", ...point })
+
+export const touch = (type, ...touchPoints) => page("Input.dispatchTouchEvent", { type, touchPoints })
+
 export const loseFocus = () => evaluate(`window.dispatchEvent(new Event("blur"))`)
 
 export const slide = (label, value) => evaluate(`{
@@ -150,6 +162,11 @@ export const isA4 = sound =>
   loudnessAt(sound, 440) > 0.01 && [73.3, 220, 415, 466].every(hertz => loudnessAt(sound, hertz) < 0.001)
 export const isSilent = ({ left, difference }) => [...left, ...difference].every(sample => Math.abs(sample) < 1e-6)
 export const isAbout = (measured, expected) => Math.abs(measured / expected - 1) < 0.01
+
+// A strength of 1 is this loud, in one note with Volume at 80, as it is at first.
+const fullStrength = 0.2 * 0.8 ** 2
+
+export const hasStrength = (sound, hertz, strength) => isAbout(loudnessAt(sound, hertz), fullStrength * strength)
 
 export const litKeys = `document.querySelectorAll(".piano [aria-pressed=true]").length`
 
