@@ -1,6 +1,7 @@
 // Ways to read the page back, which the page tests share.
-import math { pi, tau }
+import math { pi }
 import test_tabs { BrowserTab, css, open_tab, wait }
+import ./measure { strength_in }
 import ./rules/note { Note, note_name }
 import ./rules/synth { Command, Synth }
 import ./rules/tone { Tone }
@@ -62,14 +63,13 @@ pub fn heard(from: Int, to: Int) -> List<F32> {
 // Measured over `width` around that time. A chord needs longer, to tell its notes apart.
 pub fn strength(at: Int, hertz: F64, width: Int = 10) -> F64 {
   samples = heard(at - width, at + width)[width * 24..width * 64]
-  var cosine = 0.0, sine = 0.0
-  for i, sample in samples {
-    faded = F64(sample) * (pi * F64(i) / F64(samples.size)).sin().powi(2)
-    cosine += faded * (tau * hertz * F64(i) / F64(test_rate)).cos()
-    sine += faded * (tau * hertz * F64(i) / F64(test_rate)).sin()
-  }
+  count = samples.size
+  faded = strength_in(count, hertz * F64(count) / F64(test_rate), i => {
+    F64(samples[i]) * (pi * F64(i) / F64(count)).sin().powi(2)
+  })
 
-  4.0 * cosine.hypot(sine) / F64(samples.size) / 0.2
+  // Fading in and out halves it, and a note is played at 0.2.
+  2.0 * faded / 0.2
 }
 
 pub fn has(at: Int, hertz: F64, expected: F64, width: Int = 10) {

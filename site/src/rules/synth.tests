@@ -1,4 +1,5 @@
-import math { pi, tau }
+import math { pi }
+import ../measure { harmonic_in, strength_in }
 import ./flower { Flower }
 import ./gallery
 import ./orbit { Orbit }
@@ -40,13 +41,7 @@ fn Synth.steady_sound(edit self) -> List<F32> {
 }
 
 fn loudness_at(samples: [F32], hertz: Int, sample_rate: Int = rate) -> F64 {
-  var cosine = 0.0, sine = 0.0
-  for i, sample in samples {
-    cosine += F64(sample) * (tau * F64(hertz * i) / F64(sample_rate)).cos()
-    sine += F64(sample) * (tau * F64(hertz * i) / F64(sample_rate)).sin()
-  }
-
-  2.0 * cosine.hypot(sine) / F64(samples.size)
+  strength_in(samples.size, F64(hertz * samples.size) / F64(sample_rate), i => F64(samples[i]))
 }
 
 test "a key keeps its pitch, whatever the repeats and the orbit" {
@@ -365,14 +360,7 @@ test "between two stops, a note fades evenly from one's wave to the other's" {
 // One harmonic of the wave that a note with four octaves of overtones has at a place.
 fn harmonic_at(edit route: Route, place: Place, number: Int) -> Harmonic {
   route.prepare(place, 0, 4)
-  var sum = Harmonic {}
-  for i in 0..64 {
-    angle = tau * F64(number * i) / 64.0
-    height = route.height_at(place, F64(i) / 64.0, 4)
-    sum += Harmonic { cosine: angle.cos(), sine: angle.sin() } * height
-  }
-
-  sum / 32.0
+  harmonic_in(64, F64(number), i => route.height_at(place, F64(i) / 64.0, 4))
 }
 
 // Tilted by 15 or 45 degrees, Start's pitch is a plain sine, or just the opposite of one.

@@ -1,6 +1,6 @@
-import math { tau }
 import test_tabs { BrowserTab, css, open_tab, role, wait }
 import ../helpers { FakeSpeaker, heard_tone, lap_summary, sounding }
+import ../measure { strength_in }
 import ../rules/gallery
 import ../rules/orbit { Orbit }
 import ../rules/spectrum { harmonics }
@@ -230,14 +230,7 @@ test "a lap that nearly repeats isn't slowed, and the page says what's mostly he
 // The strength of one harmonic in the tone that the speaker was sent, as a note that has `octaves`
 // of overtones would play it.
 fn heard_strength(tone: Tone, octaves: Int, number: Int) -> F64 {
-  var cosine = 0.0, sine = 0.0
-  for i in 0..512 {
-    height = tone.height_at(F64(i) / 512.0, octaves)
-    cosine += height * (tau * F64(number * i) / 512.0).cos()
-    sine += height * (tau * F64(number * i) / 512.0).sin()
-  }
-
-  cosine.hypot(sine) / 256.0
+  strength_in(512, F64(number), i => tone.height_at(F64(i) / 512.0, octaves))
 }
 
 test "the words come and go with the tone, which they don't change" {

@@ -1,6 +1,6 @@
-import math { tau }
 import test_tabs { BrowserTab, css, open_tab }
 import ../helpers { attributes, drawn_orbit, lap_summary }
+import ../measure { strength_in }
 import ../rules/color { Color }
 
 with test_tabs
@@ -54,13 +54,8 @@ test "the blocks and the cycles' marks are where the orbit meets them" {
 
 // A strength of 1 is three levels, of 14 each.
 fn drawn_strength(tab: BrowserTab, ripples: Int) -> Text {
-  var cosine = 0.0, sine = 0.0
-  for i, height in line_heights(tab)[..720] {
-    cosine += height * (tau * F64(ripples * i) / 720.0).cos()
-    sine += height * (tau * F64(ripples * i) / 720.0).sin()
-  }
-
-  (cosine.hypot(sine) / 360.0 / 42.0).to_fixed(3)
+  heights = line_heights(tab)
+  (strength_in(720, F64(ripples), i => heights[i]) / 42.0).to_fixed(3)
 }
 
 test "the white line has Body in it" {
