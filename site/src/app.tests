@@ -1,5 +1,7 @@
 import test_tabs { css, open_tab }
-import ./helpers { FakeSpeaker, attributes, copies, paint, rod_count, sounding }
+import ./helpers {
+  FakeSpeaker, attributes, copies, expect_room_of_their_own, paint, rod_count, sounding,
+}
 
 with test_tabs
 
@@ -63,13 +65,12 @@ test "at any width, every control above the keys is on the screen, with room of 
   tab.press("v")
   for width in [320, 340, 360, 375, 390, 430, 480, 540, 600, 699, 700, 844, 1023, 1024, 1920] {
     tab.resize(width, 740)
-    expect not tab.overflows_horizontally(css("html"))
     controls = ["Stop the tune", css(".hold"), "Octave down", "Octave up", "Volume", css(".pace")]
     for control in controls { expect tab.is_visible(control) }
     boxes = controls.map(control => tab.bounding_box(control))
-    for i, box in boxes {
+    expect_room_of_their_own(tab, boxes)
+    for box in boxes {
       expect box.x >= 0.0 and box.x + box.width <= F64(width) and box.y + box.height <= 740.0
-      expect not boxes[..i].any(other => other.overlaps(box))
     }
 
     expect tab.bounding_box("Volume").width >= 75.0

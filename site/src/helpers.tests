@@ -1,8 +1,10 @@
 // Ways to read the page back, which the page tests share.
 import math { pi }
-import test_tabs { BrowserTab, css, open_tab, wait }
+import test_tabs { BoundingBox, BrowserTab, css, open_tab, wait }
 import ./measure { strength_in }
+import ./rules/link
 import ./rules/note { Note, note_name }
+import ./rules/patch { Patch }
 import ./rules/synth { Command, Synth }
 import ./rules/tone { Tone }
 import ./rules/travel { Stop }
@@ -60,7 +62,8 @@ pub fn heard(from: Int, to: Int) -> List<F32> {
   Speaker.recording[from * test_rate / 1000..to * test_rate / 1000]
 }
 
-// Measured over `width` around that time. A chord needs longer, to tell its notes apart.
+// The strength of one pitch, measured over `width` around that time. A chord needs longer, to
+// tell its notes apart.
 pub fn strength(at: Int, hertz: F64, width: Int = 10) -> F64 {
   samples = heard(at - width, at + width)[width * 24..width * 64]
   count = samples.size
@@ -72,7 +75,7 @@ pub fn strength(at: Int, hertz: F64, width: Int = 10) -> F64 {
   2.0 * faded / 0.2
 }
 
-pub fn has(at: Int, hertz: F64, expected: F64, width: Int = 10) {
+pub fn expect_strength(at: Int, hertz: F64, expected: F64, width: Int = 10) {
   expect strength(at, hertz, width: width).is_near(expected, 0.004)
 }
 
@@ -136,13 +139,6 @@ fn drawn_ring(tab: BrowserTab, ring: Str) -> Text {
   "{place} {number(tab, "{ring} .track", "rx")} by {number(tab, "{ring} .track", "ry")}"
 }
 
-// Lotus, with Travel just turned on.
-pub fn open_traveling() -> BrowserTab {
-  tab = open_tab("/")
-  tab.click("Travel")
-  tab
-}
-
 // Presses at one point of the slice and moves to another, without letting go.
 pub fn pull(tab: BrowserTab, from: (F64, F64), to: (F64, F64)) {
   tab.point_at("The slice", from.0, from.1)
@@ -155,13 +151,34 @@ pub fn drag(tab: BrowserTab, from: (F64, F64), to: (F64, F64)) {
   tab.pointer_up()
 }
 
-// The whole patch that a tab has, as its link's code.
-pub fn shown_patch(tab: BrowserTab) -> Text {
+// The whole patch that a tab expect_strength, as its link's code.
+pub fn shown_code(tab: BrowserTab) -> Text {
   tab.click("Copy link")
   tab.copied()?.cut('#').1 else panic("no link was copied")
 }
 
-// The same, once End's sliders are set and its stops have been found.
+pub fn shown_patch(tab: BrowserTab) -> Patch {
+  link.patch_of(shown_code(tab)) else panic("the link is damaged")
+}
+
+// Lotus's link from before Travel and Body. The oldest links had only the rows, with no seal.
+pub const old_lotus_rows = "6.0_0.0.480.0.0_0.25.10.35.30_3.-1.860.100.0.0_1.2.135.230.620.3600_6.4.175.210.440.0_5.4.55.100.895.0_5.0.190.100.0.0_4.-1.24.100.154.3600"
+pub const old_lotus_code = "v139.3340871639_{old_lotus_rows}"
+
+// No two of the controls overlap, and the page doesn't scroll sideways to fit them.
+pub fn expect_room_of_their_own(tab: BrowserTab, controls: [BoundingBox]) {
+  expect not tab.overflows_horizontally(css("html"))
+  for i, box in controls { expect not controls[..i].any(other => other.overlaps(box)) }
+}
+
+// Lotus, with Travel just turned on.
+pub fn open_traveling() -> BrowserTab {
+  tab = open_tab("/")
+  tab.click("Travel")
+  tab
+}
+
+// Lotus with Travel on, once End's sliders are set and the stops have been found.
 pub fn with_end(settings: [(Str, Str)]) -> BrowserTab {
   tab = open_traveling()
   tab.set_frame_rate(10)
@@ -173,6 +190,7 @@ pub fn with_end(settings: [(Str, Str)]) -> BrowserTab {
 
 pub const eight_seconds = ("Time", "240")
 
+// Start is within Lotus's amber heart, where it's silent.
 pub fn from_amber_to(end_size: Str) -> BrowserTab {
   tab = with_end([("Size", end_size)])
   tab.click("Start")

@@ -1,7 +1,6 @@
 import test_tabs { BrowserTab, css, open_tab }
 import ../helpers { attributes, copies, drag, lap_summary, paint, pull, rod_count, shown_patch }
 import ../rules/color { Color }
-import ../rules/link
 
 with test_tabs
 
@@ -164,8 +163,7 @@ fn open_two_sets(distance: Int) -> BrowserTab {
 }
 
 fn distances(tab: BrowserTab) -> List<Int> {
-  patch = link.patch_of(shown_patch(tab)) else panic("the link is damaged")
-  patch.flower.rods().map(rod => Int(rod.distance))
+  shown_patch(tab).flower.rods().map(rod => Int(rod.distance))
 }
 
 test "a rod that's dragged near a matching rod's distance takes it, and can be dragged off again" {

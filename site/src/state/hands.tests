@@ -179,10 +179,6 @@ fn open_with_orbit(orbit: Orbit) -> (BrowserTab, F64) {
   (tab, pixel)
 }
 
-fn shown_orbit(tab: BrowserTab) -> Orbit {
-  link.patch_of(shown_patch(tab))?.orbit else panic("the link is damaged")
-}
-
 // The orbit may be centered, a hair off center, well off it or against the rim. The first finger
 // may wobble by up to 9 pixels before the second lands.
 test "wherever the fingers land, a pinch scales the orbit, and moves it only as their middle moves" {
@@ -210,7 +206,7 @@ test "wherever the fingers land, a pinch scales the orbit, and moves it only as 
   // It can grow only as far as the rim.
   center = before.center() + shift
   radius = min(F64(before.radius) * scale, 1000.0 - center.length())
-  after = shown_orbit(tab)
+  after = shown_patch(tab).orbit
   expect (after.center() - center).length() < 1.5 and F64(after.radius).is_near(radius, 1.5)
   expect (after.squeeze, after.tilt) == (before.squeeze, before.tilt)
 }
@@ -223,5 +219,5 @@ test "a first finger that has gone over 10 pixels is dragging, and a pinch goes 
   tab.finger_move("The slice", 0.0, -500.0)
   tab.finger_down("The slice", 0.0, 500.0, finger: 2)
   for finger in [1, 2] { tab.finger_up(finger: finger) }
-  expect shown_orbit(tab) == Orbit { y, radius: 100 }
+  expect shown_patch(tab).orbit == Orbit { y, radius: 100 }
 }

@@ -1,6 +1,6 @@
 import random
 import test_tabs { BrowserTab, css, open_tab, wait }
-import ../helpers { rod_count, shown_patch }
+import ../helpers { rod_count, shown_code, shown_patch }
 import ../rules/link
 
 with test_tabs
@@ -71,12 +71,12 @@ test "a flower that I made outlasts a look at another, and browsing doesn't crow
 
   tab.click("Surprise")
   tab.click(if tab.is_checked("Ground: Ink") { "Ground: Ruby" } else { "Ground: Ink" })
-  mine = shown_patch(tab)
+  mine = shown_code(tab)
   tab.reload()
   tab.click("Aster")
   expect kept_names(tab) == ["No. 1", "No. 2"]
   tab.click("No. 2")
-  expect shown_patch(tab) == mine
+  expect shown_code(tab) == mine
 }
 
 test "whichever part of the glass is mine, it's shelved with its orbit and sound" {
@@ -86,13 +86,13 @@ test "whichever part of the glass is mine, it's shelved with its orbit and sound
   each(Step.add_rod, Step.nudge_rod, Step.change_repeats, Step.change_ground).take_in(tab)
   move_orbit(tab)
   tab.type("Melt", "9")
-  mine = shown_patch(tab)
+  mine = shown_code(tab)
   tab.click(each("Poppy", "Surprise"))
-  expect tab.is_visible(shelved) and shown_patch(tab) != mine
+  expect tab.is_visible(shelved) and shown_code(tab) != mine
   tab.reload()
   expect kept_names(tab) == ["No. 1"]
   tab.click("No. 1")
-  expect shown_patch(tab) == mine
+  expect shown_code(tab) == mine
 }
 
 type Step =
@@ -134,10 +134,6 @@ fn glass_of(patch: Patch) -> Text {
   link.code_of(Patch { ..gallery.lotus, flower: patch.flower })
 }
 
-fn patch_in(tab: BrowserTab) -> Patch {
-  link.patch_of(shown_patch(tab)) else panic("the link is damaged")
-}
-
 // These run in Chromium, so there are a few long runs and not hundreds of short ones.
 test "after any run of steps, the shelf has just the glass that would have been lost" {
   set_time_limit(10m)
@@ -148,7 +144,7 @@ test "after any run of steps, the shelf has just the glass that would have been 
   var expected = List<Patch>()
   for step in steps {
     if step is :surprise | :take_poppy | :take_last {
-      own = patch_in(tab)
+      own = shown_patch(tab)
       if rod_count(tab) > 0 and not needs_no_keeping.has(glass_of(own)) {
         needs_no_keeping.add(glass_of(own))
         expected.push(own)
@@ -156,13 +152,13 @@ test "after any run of steps, the shelf has just the glass that would have been 
     }
 
     step.take_in(tab)
-    if step == :surprise { needs_no_keeping.add(glass_of(patch_in(tab))) }
+    if step == :surprise { needs_no_keeping.add(glass_of(shown_patch(tab))) }
     expect kept_names(tab).size == expected.size
   }
 
   for i, patch in expected {
     tab.click("No. {i + 1}")
-    expect patch_in(tab) == patch
+    expect shown_patch(tab) == patch
   }
 }
 
@@ -186,7 +182,7 @@ test "a surprise that I haven't changed isn't shelved, however I came back to it
 test "glass that's on the shelf isn't shelved again because its rods are numbered differently" {
   tab = open_tab("/")
   for label in ["Edit rods", "Rod 1, ink", "Remove it", "Keep"] { tab.click(label) }
-  tab.visit("/#{shown_patch(tab)}")
+  tab.visit("/#{shown_code(tab)}")
   tab.click("Daisy")
   expect kept_names(tab) == ["No. 1"]
 }

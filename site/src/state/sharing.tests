@@ -1,5 +1,5 @@
 import test_tabs { BrowserTab, css, open_tab, wait }
-import ../helpers { drawn_orbit, shown_patch }
+import ../helpers { drawn_orbit, shown_code }
 
 with test_tabs
 
@@ -49,14 +49,14 @@ test "whichever part of a patch was mine, it's on the shelf once a link has take
   set_time_limit(5m)
   tab = open_tab("/")
   tab.type(each("Repeats", "Squeeze", "Melt"), "9")
-  mine = shown_patch(tab)
+  mine = shown_code(tab)
   linked = follow_link(tab, friends_link)
   expect linked.is_visible("The flower that was here is now on the shelf.")
-  expect "/#{shown_patch(linked)}" == friends_link.replace("#", "#v51.1229504053_")
+  expect "/#{shown_code(linked)}" == friends_link.replace("#", "#v51.1229504053_")
   linked.reload()
   expect linked.texts(css(".shelf button"))[6..] == ["No. 1"]
   linked.click("No. 1")
-  expect shown_patch(linked) == mine
+  expect shown_code(linked) == mine
 }
 
 test "a link adds nothing to the shelf if nothing would be lost" {
@@ -75,20 +75,20 @@ test "nor does a link to the flower that's already there" {
   tab.click("Edit rods")
   tab.click("Rod 1, ink")
   tab.click("Remove it")
-  expect follow_link(tab, "/#{shown_patch(tab)}").count(css(".shelf button")) == 6
+  expect follow_link(tab, "/#{shown_code(tab)}").count(css(".shelf button")) == 6
 }
 
 test "Lotus's link is refused wherever it's cut, and leaves Daisy and the shelf as they were" {
   set_time_limit(10m)
   tab = open_tab("/")
-  lotus = shown_patch(tab)
+  lotus = shown_code(tab)
   tab.click("Daisy")
   tab.type("Melt", "9")
-  daisy = shown_patch(tab)
+  daisy = shown_code(tab)
   for length in 1..lotus.size {
     tab.visit("/#{lotus[..length]}")
     expect tab.is_visible("That link is damaged, so its flower couldn't be opened.")
-    expect shown_patch(tab) == daisy and tab.count(css(".shelf button")) == 6
+    expect shown_code(tab) == daisy and tab.count(css(".shelf button")) == 6
     wait(10s)
     expect not tab.has_text(css(".toasts"), "damaged")
   }
@@ -103,7 +103,7 @@ test "a link carries Body, and Travel's settings even while it's off" {
   for (label, position) in [("Size", "800"), ("Time", "130")] { mine.type(label, position) }
   mine.click("Travel")
   mine.type("Body", "40")
-  code = shown_patch(mine)
+  code = shown_code(mine)
   expect code.starts_with("v160.1401939927_6.0_0.0.480.0.0_")
   expect code.ends_with(".3600t0.250.1.0.0.800.0b40")
 

@@ -1,7 +1,7 @@
 // Travel as it's heard. The times are in milliseconds from the first key's press.
 import test_tabs { open_tab, wait }
 import ../helpers {
-  PlayingSpeaker, eight_seconds, from_amber_to, has, heard, pull, strength, with_end,
+  PlayingSpeaker, eight_seconds, from_amber_to, expect_strength, heard, pull, strength, with_end,
 }
 import ./speaker { Speaker }
 
@@ -20,8 +20,8 @@ test "a note goes from Start to End in a second, and again when it's struck as i
   wait(2s)
   for struck in [0, 2100] {
     for (at, first, second) in [(500, 0.582, 0.147), (1005, 0.301, 0.182), (1900, 0.301, 0.182)] {
-      has(struck + at, a4, first)
-      has(struck + at, 2.0 * a4, second)
+      expect_strength(struck + at, a4, first)
+      expect_strength(struck + at, 2.0 * a4, second)
     }
   }
 }
@@ -32,19 +32,19 @@ test "a second note sets off from Start, and leaves the first where it was" {
   wait(4s)
   tab.key_down("k")
   wait(4100ms)
-  has(3990, a4, 0.676)
-  has(4050, c5, 0.854, width: 60)
-  has(8000, a4, 0.176, width: 60)
-  has(8000, c5, 0.676, width: 60)
+  expect_strength(3990, a4, 0.676)
+  expect_strength(4050, c5, 0.854, width: 60)
+  expect_strength(8000, a4, 0.176, width: 60)
+  expect_strength(8000, c5, 0.676, width: 60)
 }
 
 test "between stops that repeat differently, a note keeps its pitch" {
   tab = with_end([("Size", "480"), ("Squeeze", "32"), eight_seconds])
   tab.key_down("h")
   wait(8200ms)
-  has(250, a4, 0.421)
-  has(500, a4, 0.011)
-  has(500, 3.0 * a4, 0.830)
+  expect_strength(250, a4, 0.421)
+  expect_strength(500, a4, 0.011)
+  expect_strength(500, 3.0 * a4, 0.830)
   for at in 100..=8100 by 125 {
     for hertz in [220.0, 660.0] { expect strength(at, hertz, width: 50) < 0.001 }
   }
@@ -57,15 +57,15 @@ test "a stop that's just off center doesn't snap" {
   tab.key_down("h")
   wait(9s)
   for (at, first, sixth) in [(500, 0.027, 0.774), (8005, 0.335, 0.126), (8900, 0.335, 0.126)] {
-    has(at, a4, first)
-    has(at, 6.0 * a4, sixth)
+    expect_strength(at, a4, first)
+    expect_strength(at, 6.0 * a4, sixth)
   }
 }
 
 test "a note between two silent ends sounds only on its way" {
   from_amber_to("976").key_down("h")
   wait(2s)
-  has(500, a4, 0.913)
+  expect_strength(500, a4, 0.913)
   expect heard(1000, 2000).all(sample => sample == 0.0)
 }
 
@@ -87,8 +87,8 @@ test "with Return a note goes back and forth, and without it, it heads for End" 
   wait(1s)
   tab.key_down("h")
   wait(1s)
-  for at in [1000, 3000, 6005, 6900, 8055, 8900] { has(at, a4, 0.176) }
-  for at in [2000, 4000] { has(at, a4, 0.854) }
+  for at in [1000, 3000, 6005, 6900, 8055, 8900] { expect_strength(at, a4, 0.176) }
+  for at in [2000, 4000] { expect_strength(at, a4, 0.854) }
 }
 
 test "Breathe waits while Travel is on, and a change to End reaches a held note" {
@@ -104,12 +104,12 @@ test "Breathe waits while Travel is on, and a change to End reaches a held note"
   wait(200ms)
   tab.click("Travel")
   wait(2100ms)
-  for at in [1005, 1500, 1990] { has(at, a4, 0.176) }
-  has(2100, a4, 0.676)
+  for at in [1005, 1500, 1990] { expect_strength(at, a4, 0.176) }
+  expect_strength(2100, a4, 0.676)
 
   // It breathes from 48% down to 36%.
-  has(2230, a4, 0.854)
-  has(4200, a4, 0.582)
+  expect_strength(2230, a4, 0.854)
+  expect_strength(4200, a4, 0.582)
   tab.click("Travel")
   expect tab.value("Size") == "640"
 }
@@ -122,8 +122,8 @@ test "a change to the glass or to Melt reaches a note on its way" {
   wait(200ms)
   tab.click("Clear")
   wait(200ms)
-  has(990, 2.0 * a4, 0.207)
-  has(1100, 2.0 * a4, 0.104)
+  expect_strength(990, 2.0 * a4, 0.207)
+  expect_strength(1100, 2.0 * a4, 0.104)
   expect heard(1300, 1400).all(sample => sample == 0.0)
 }
 
@@ -133,9 +133,9 @@ test "each stop gets Body, and a change to it reaches a note within a tenth of a
   wait(2s)
   tab.type("Body", "0")
   wait(200ms)
-  has(500, a4, 0.676)
-  for at in [1005, 1500, 1990] { has(at, a4, 0.5) }
-  has(2095, a4, 0.176)
+  expect_strength(500, a4, 0.676)
+  for at in [1005, 1500, 1990] { expect_strength(at, a4, 0.5) }
+  expect_strength(2095, a4, 0.176)
 }
 
 test "Body keeps the pitch up between two stops whose pitches would cancel" {
@@ -144,7 +144,7 @@ test "Body keeps the pitch up between two stops whose pitches would cancel" {
   tab.key_down("h")
   wait(1100ms)
   for at in 20..=1000 by 10 { expect strength(at, a4) > 0.496 }
-  has(500, a4, 0.5)
+  expect_strength(500, a4, 0.5)
 }
 
 test "with Body, a stop that's within one color is still silent" {
@@ -153,7 +153,7 @@ test "with Body, a stop that's within one color is still silent" {
   wait(100ms)
   tab.key_down("h")
   wait(2s)
-  has(500, a4, 1.0)
+  expect_strength(500, a4, 1.0)
   expect heard(1000, 2000).all(sample => sample == 0.0)
 }
 
@@ -163,8 +163,8 @@ test "a note travels on in a hidden tab" {
   tab.press("h")
   tab.hide()
   wait(1100ms)
-  has(500, a4, 0.582)
-  has(1050, a4, 0.301)
+  expect_strength(500, a4, 0.582)
+  expect_strength(1050, a4, 0.301)
 }
 
 test "a drag's own note stays on the chosen end, and sets off once its key takes over" {
@@ -177,8 +177,8 @@ test "a drag's own note stays on the chosen end, and sets off once its key takes
   wait(2s)
   tab.key_down("h")
   wait(1s)
-  for at in [1020, 1500, 2900] { has(at, a4, there) }
-  has(3500, a4, 0.582)
+  for at in [1020, 1500, 2900] { expect_strength(at, a4, there) }
+  expect_strength(3500, a4, 0.582)
 }
 
 test "a key that's struck while it's still down starts over, and Hold doesn't strike it" {
@@ -189,7 +189,7 @@ test "a key that's struck while it's still down starts over, and Hold doesn't st
   wait(200ms)
   tab.click("Hold")
   wait(1s)
-  has(2500, a4, 0.582)
+  expect_strength(2500, a4, 0.582)
 }
 
 test "each of the tune's notes makes its own trip" {
@@ -201,8 +201,8 @@ test "each of the tune's notes makes its own trip" {
   // The fake's clock moves only after the tab's timers have run, so each wait has to be short. The
   // third note is A4.
   for _ in 0..700 { wait(1ms) }
-  has(440 + 80, a4, 0.582, width: 40)
-  has(440 + 200, a4, 0.301, width: 40)
+  expect_strength(440 + 80, a4, 0.582, width: 40)
+  expect_strength(440 + 200, a4, 0.301, width: 40)
 }
 
 test "Zinnia is a pluck, which is loudest as it's struck and dies away under a held key" {

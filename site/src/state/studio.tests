@@ -1,5 +1,5 @@
 import test_tabs { BrowserTab, open_tab, wait }
-import ../helpers { drawn_orbit, rod_count, shown_patch }
+import ../helpers { drawn_orbit, rod_count, shown_code }
 
 with test_tabs
 
@@ -99,9 +99,9 @@ test "whatever was done, and however lately, the next visit has the same patch" 
   set_time_limit(5m)
   tab = open_tab("/")
   for step in [Step.slide, each(:nudge_orbit, :undo), each(Step.all)] { step.take_in(tab) }
-  left = shown_patch(tab)
+  left = shown_code(tab)
   tab.close()
-  expect shown_patch(open_tab("/")) == left
+  expect shown_code(open_tab("/")) == left
 }
 
 test "a reload doesn't swap this tab's flower for another tab's" {
@@ -117,10 +117,10 @@ test "each of two tabs reloads to its own patch, and a new one gets the last tha
   (first, second) = (open_tab("/"), open_tab("/"))
   each(Step.pause, Step.add_and_nudge_rod).take_in(first)
   each(Step.nudge_orbit, Step.slide, Step.take_daisy).take_in(second)
-  patches = [shown_patch(first), shown_patch(second)]
+  patches = [shown_code(first), shown_code(second)]
   for tab in [second, first] { tab.reload() }
-  expect [shown_patch(first), shown_patch(second)] == patches
-  expect shown_patch(open_tab("/")) == patches[1]
+  expect [shown_code(first), shown_code(second)] == patches
+  expect shown_code(open_tab("/")) == patches[1]
 }
 
 // Each repeat of a held arrow key is a step, so this is about half a minute on a slider.

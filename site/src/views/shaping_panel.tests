@@ -1,6 +1,9 @@
 // Body, as it's heard and shown. The times are in milliseconds from the first key's press.
 import test_tabs { BrowserTab, css, open_tab, wait }
-import ../helpers { PlayingSpeaker, has, heard, lap_summary, number, shown_patch, strength }
+import ../helpers {
+  PlayingSpeaker, expect_room_of_their_own, expect_strength, heard, lap_summary, number,
+  old_lotus_code, shown_code, strength,
+}
 import ../rules/link
 import ../state/speaker { Speaker }
 
@@ -21,7 +24,7 @@ fn slide(tab: BrowserTab, label: Str, position: Str) {
 }
 
 // To the three places that the figures have.
-fn has_exactly(at: Int, hertz: F64, expected: Str) {
+fn expect_exact_strength(at: Int, hertz: F64, expected: Str) {
   expect strength(at, hertz, width: 60).to_fixed(3) == expected
 }
 
@@ -32,9 +35,9 @@ test "Body leaves a pitch that's as strong alone, and brings up only the pitch" 
   // Each tenth of a second has 44 whole cycles.
   for i, sample in heard(200, 600) { expect (sample - heard(100, 200)[i % 4400]).abs() < 1e-6 }
 
-  has_exactly(100, 440.0, "0.854")
-  has_exactly(700, 440.0, "1.000")
-  for at in [100, 700] { has_exactly(at, 880.0, "0.207") }
+  expect_exact_strength(100, 440.0, "0.854")
+  expect_exact_strength(700, 440.0, "1.000")
+  for at in [100, 700] { expect_exact_strength(at, 880.0, "0.207") }
 }
 
 test "a squeezed Lotus gets its pitch back, at any Melt" {
@@ -42,15 +45,15 @@ test "a squeezed Lotus gets its pitch back, at any Melt" {
   for (hertz, expected) in [
     (220.0, "0.000"), (440.0, "0.500"), (880.0, "0.031"), (1320.0, "0.830"),
   ] {
-    has_exactly(100, hertz, expected)
+    expect_exact_strength(100, hertz, expected)
   }
 
   // A bar's height is 80 times the square root of its share of 1.28.
   expect lap_summary(tab) == "Repeats 2 times, so it runs at 1/2 speed"
   expect tab.texts(css(".pitch text")) == ["2"] and number(tab, ".pitch .bar", "height") == 50.0
   slide(tab, "Melt", "100")
-  has_exactly(300, 440.0, "0.500")
-  has_exactly(300, 1320.0, "0.169")
+  expect_exact_strength(300, 440.0, "0.500")
+  expect_exact_strength(300, 1320.0, "0.169")
 }
 
 test "the words \"but mostly\" go by the sound with Body in it" {
@@ -62,12 +65,12 @@ test "the words \"but mostly\" go by the sound with Body in it" {
 
 test "an orbit that's off center gets Body at each key's own pitch" {
   tab = holding_a4([])
-  tab.visit("/#{shown_patch(tab).cut('_').1?.replace("_0.0.480.", "_45.0.480.") else ""}")
+  tab.visit("/#{shown_code(tab).cut('_').1?.replace("_0.0.480.", "_45.0.480.") else ""}")
   wait(200ms)
   slide(tab, "Body", "30")
-  has_exactly(300, 440.0, "0.121")
-  has_exactly(500, 440.0, "0.300")
-  for at in [300, 500] { has_exactly(at, 2640.0, "0.702") }
+  expect_exact_strength(300, 440.0, "0.121")
+  expect_exact_strength(500, 440.0, "0.300")
+  for at in [300, 500] { expect_exact_strength(at, 2640.0, "0.702") }
   tab.key_up("h")
   tab.press("z")
   tab.key_down("a")
@@ -78,8 +81,8 @@ test "an orbit that's off center gets Body at each key's own pitch" {
 test "a held note hears Body within a fiftieth of a second, and without a click" {
   tab = holding_a4([("Squeeze", "2"), ("Melt", "100")])
   for body in ["100", "0"] { slide(tab, "Body", body) }
-  has(220, 440.0, 1.0)
-  has(420, 440.0, 0.011)
+  expect_strength(220, 440.0, 1.0)
+  expect_strength(420, 440.0, 0.011)
 
   // Body's own steepest step is 0.0126, and the overtones add less than that.
   samples = heard(100, 600)
@@ -138,31 +141,29 @@ test "Body comes back after a reload, from the shelf, by Undo, after Surprise an
   for control in ["Travel", "End"] { tab.click(control) }
   for (label, position) in [("Size", "800"), ("Body", "50")] { tab.type(label, position) }
   tab.click("Keep")
-  code = shown_patch(tab)
+  code = shown_code(tab)
   tab.reload()
   expect tab.value("Body") == "50"
   for way_back in ["Undo", "No. 1"] {
     tab.click("Daisy")
     expect tab.value("Body") == "0"
     tab.click(way_back)
-    expect tab.value("Body") == "50" and shown_patch(tab) == code
+    expect tab.value("Body") == "50" and shown_code(tab) == code
   }
 
   tab.click("Surprise")
   expect tab.value("Body") == "50"
   theirs = open_tab("/#{code}", browser: "friend")
-  expect theirs.value("Body") == "50" and shown_patch(theirs) == code
+  expect theirs.value("Body") == "50" and shown_code(theirs) == code
   for length in 1..code.size { expect link.patch_of(code[..length]) is none }
 }
-
-const old_code = "v139.3340871639_6.0_0.0.480.0.0_0.25.10.35.30_3.-1.860.100.0.0_1.2.135.230.620.3600_6.4.175.210.440.0_5.4.55.100.895.0_5.0.190.100.0.0_4.-1.24.100.154.3600"
 
 test "a link from before Body opens with it at 0, and shelves a flower whose Body alone is new" {
   tab = open_tab("/")
   tab.type("Body", "50")
-  tab.visit("/#{old_code}")
+  tab.visit("/#{old_lotus_code}")
   expect tab.value("Body") == "0" and tab.texts(css(".shelf [aria-pressed=true]")) == ["Lotus"]
-  expect shown_patch(tab) == old_code
+  expect shown_code(tab) == old_lotus_code
   tab.click("No. 1")
   expect tab.value("Body") == "50"
 }
@@ -184,13 +185,10 @@ test "from 320 pixels up, each of the Voice's sliders has room of its own" {
   for label in ["Melt", "Body", "Room"] { tab.type(label, "100") }
   for width in [320, 360, 430, 699, 700, 1023, 1024, 1280, 1920] {
     tab.resize(width, 800)
-    expect not tab.overflows_horizontally(css("html"))
     expect not tab.overflows_horizontally(css(".sliders"))
     boxes = tab.bounding_boxes(css(".sliders input"))
-    expect boxes.size == 5
-    for i, box in boxes {
-      expect box.width >= 75.0 and not boxes[..i].any(other => other.overlaps(box))
-    }
+    expect boxes.size == 5 and boxes.all(box => box.width >= 75.0)
+    expect_room_of_their_own(tab, boxes)
   }
 }
 

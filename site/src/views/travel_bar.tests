@@ -1,5 +1,8 @@
 import test_tabs { BrowserTab, css, open_tab }
-import ../helpers { drawn_ends, drawn_orbit, open_traveling, pull, shown_patch }
+import ../helpers {
+  drawn_ends, drawn_orbit, expect_room_of_their_own, old_lotus_code, old_lotus_rows, open_traveling,
+  pull, shown_code,
+}
 import ../rules/link
 
 with test_tabs
@@ -74,14 +77,14 @@ test "each of Travel's changes is one step to undo" {
   tab = open_tab("/")
   var before = List<Text>()
   for label in ["Travel", "Time", "Return", "Size", "Travel"] {
-    before.push(shown_patch(tab))
+    before.push(shown_code(tab))
     if label is "Time" | "Size" { tab.type(label, "200") } else { tab.click(label) }
     if label == "Return" { tab.click("End") }
   }
 
   for code in reverse before {
     tab.click("Undo")
-    expect shown_patch(tab) == code
+    expect shown_code(tab) == code
   }
 
   expect settings(tab) == at_first and tab.is_disabled("Undo")
@@ -116,16 +119,14 @@ test "Travel comes back whole after a reload, by Undo, from the shelf and from i
     expect is_whole(tab)
   }
 
-  code = shown_patch(tab)
+  code = shown_code(tab)
   expect is_whole(open_tab("/#{code}", browser: "friend"))
   for length in 1..code.size { expect link.patch_of(code[..length]) is none }
 }
 
-const old_rows = "6.0_0.0.480.0.0_0.25.10.35.30_3.-1.860.100.0.0_1.2.135.230.620.3600_6.4.175.210.440.0_5.4.55.100.895.0_5.0.190.100.0.0_4.-1.24.100.154.3600"
-
 test "both older forms of link open Lotus with Travel off, and shelve a flower that has it on" {
   tab = open_traveling()
-  tab.visit("/#{each("v139.3340871639_", "")}{old_rows}")
+  tab.visit("/#{each(old_lotus_code, old_lotus_rows)}")
   expect settings(tab) == at_first and tab.texts(css(".shelf [aria-pressed=true]")) == ["Lotus"]
   tab.click("No. 1")
   expect tab.is_checked("Travel")
@@ -155,13 +156,12 @@ test "from 320 pixels up, Travel's controls are on the screen, each with room of
   tab = open_traveling()
   for width in [320, 360, 430, 540, 699, 700, 844, 1023, 1024, 1366, 1920] {
     tab.resize(width, 740)
-    expect not tab.overflows_horizontally(css("html"))
     bar = tab.bounding_box(css(".travel-bar"))
     expect not bar.overlaps(tab.bounding_box(css(".slice")))
     boxes = ["Travel", "Start", "End", "Time", "Return"].map(control => tab.bounding_box(control))
-    for i, box in boxes {
+    expect_room_of_their_own(tab, boxes)
+    for box in boxes {
       expect box.x >= bar.x and box.x + box.width <= bar.x + bar.width
-      expect not boxes[..i].any(other => other.overlaps(box))
     }
 
     expect boxes[3].width >= 100.0
