@@ -139,6 +139,15 @@ fn drawn_ring(tab: BrowserTab, ring: Str) -> Text {
   "{place} {number(tab, "{ring} .track", "rx")} by {number(tab, "{ring} .track", "ry")}"
 }
 
+pub fn open_at_octave(number: Int) -> BrowserTab {
+  tab = open_tab("/")
+  for _ in 0..(number - 4).abs() {
+    tab.press(if number < 4 { "z" } else { "x" })
+  }
+
+  tab
+}
+
 // Presses at one point of the slice and moves to another, without letting go.
 pub fn pull(tab: BrowserTab, from: (F64, F64), to: (F64, F64)) {
   tab.point_at("The slice", from.0, from.1)

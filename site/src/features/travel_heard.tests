@@ -3,7 +3,7 @@ import test_tabs { open_tab, wait }
 import ../helpers {
   PlayingSpeaker, eight_seconds, from_amber_to, expect_strength, heard, pull, strength, with_end,
 }
-import ./speaker { Speaker }
+import ../state/speaker { Speaker }
 
 with test_tabs, Speaker = PlayingSpeaker {}
 

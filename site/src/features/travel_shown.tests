@@ -3,7 +3,7 @@ import test_tabs { BrowserTab, css, open_tab, wait }
 import ../helpers {
   PlayingSpeaker, eight_seconds, from_amber_to, lap_summary, number, pull, with_end,
 }
-import ./speaker { Speaker }
+import ../state/speaker { Speaker }
 
 with test_tabs, Speaker = PlayingSpeaker {}
 
