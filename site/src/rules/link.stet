@@ -1,7 +1,13 @@
-// A patch as text that's short enough for a link. It's rows of numbers: one for the flower, one for
-// the orbit, one for the shaping, and then one for each rod. If Travel has been touched, a "t" and
-// its row come next, and if Body isn't 0, a "b" and its number come last. A seal in front has their
-// size and their checksum. Older links have no seal.
+// A patch as text that's short enough for a link. From left to right, its code is:
+//
+//     v SIZE . CHECKSUM _      The seal, which covers all that follows it.
+//     FLOWER _ ORBIT _ SHAPING
+//     _ ROD                    For each rod, from back to front.
+//     t TRAVEL                 If Travel has been touched.
+//     b BODY                   If Body isn't 0.
+//
+// Each of those is a row of numbers, with dots between them. An older link has no seal, and ends
+// with its rods.
 import crc { crc32 }
 import ./color { Color }
 import ./flower { Flower, most_rods }
@@ -21,10 +27,17 @@ pub fn is_same(a: Patch, b: Patch) -> Bool { code_of(a) == code_of(b) }
 
 // Returns none if the code is damaged.
 pub fn patch_of(code: Str) -> Patch? {
-  if not code.starts_with("v") { return patch_in(code) }
+  if not code.starts_with("v") { return plain_patch_of(code) }
   (seal, rest) = code.cut('_')
   rows = try rest
-  if seal == seal_of(rows) { patch_with_body_in(rows) } else { none }
+  if seal != seal_of(rows) { return none }
+
+  (before_body, body) = rows.cut('b')
+  (plain, travel) = before_body.cut('t')
+  var shared = try plain_patch_of(plain)
+  if travel is some(row) { shared.travel = try travel_of(try numbers_in(row)) }
+  if body is some(number) { shared.shaping.body = try Percent.of(try number.to_int()) }
+  shared
 }
 
 fn sealed(rows: Str) -> Text { "{seal_of(rows)}_{rows}" }
@@ -75,9 +88,10 @@ fn rows_of(shared: Patch) -> Text {
 
 fn text_of(row: [Int]) -> Text { row.map(number => "{number}").join(".") }
 
-fn travel_row(trip: Travel) -> List<Int> {
-  var row: List<Int> = [Int(trip.is_on), trip.time, Int(trip.returns)]
-  if trip.end is some(end) { row.extend([end.x, end.y, end.radius, end.squeeze]) }
+// End shares Start's tilt, so the row has none for it.
+fn travel_row(travel: Travel) -> List<Int> {
+  var row: List<Int> = [Int(travel.is_on), travel.time, Int(travel.returns)]
+  if travel.end is some(end) { row.extend([end.x, end.y, end.radius, end.squeeze]) }
   row
 }
 
@@ -86,26 +100,14 @@ fn row_of(rod: Rod) -> List<Int> {
   [Int(rod.color), casing, rod.radius, rod.stretch, rod.distance, rod.angle]
 }
 
-fn patch_with_body_in(text: Str) -> Patch? {
-  (rows, rest) = text.cut('b')
-  var shared = try patch_with_travel_in(rows)
-  if rest is some(number) { shared.shaping.body = try Percent.of(try number.to_int()) }
-  shared
-}
-
-fn patch_with_travel_in(text: Str) -> Patch? {
-  (still, rest) = text.cut('t')
-  row = rest else return patch_in(still)
-  Patch { ..try patch_in(still), travel: try travel_of(try numbers_in(row)) }
-}
-
 fn numbers_in(row: Str) -> List<Int>? {
   var numbers = List<Int>()
   for number in row.split('.') { numbers.push(try number.to_int()) }
   numbers
 }
 
-fn patch_in(text: Str) -> Patch? {
+// The rows that every link has, which leave out Travel and Body.
+fn plain_patch_of(text: Str) -> Patch? {
   var rows = List<List<Int>>()
   for row in text.split('_') { rows.push(try numbers_in(row)) }
   if not (3 <= rows.size <= 3 + most_rods) { return none }
@@ -162,5 +164,9 @@ fn travel_of(row: [Int]) -> Travel? {
   if is_on is not 0 | 1 or returns is not 0 | 1 { return none }
   at_rest = Travel { time: try Time.of(time), returns: returns == 1 }
   if row.size == 3 and is_on == 0 { return at_rest }
-  Travel { ..at_rest.with_end(try orbit_of(row[3..] + [0])), is_on: is_on == 1 }
+
+  // Every orbit needs a tilt, and Travel keeps End's at 0.
+  [x, y, radius, squeeze] = row[3..] else return none
+  end = try orbit_of([x, y, radius, squeeze, 0])
+  Travel { ..at_rest.with_end(end), is_on: is_on == 1 }
 }

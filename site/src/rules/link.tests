@@ -17,9 +17,9 @@ test "Travel comes back from a code, whether it's on or off, and with or without
   time: Time,
   returns: Bool,
 ) {
-  var trip = Travel { time, returns }
-  if end is some(kept) { trip = trip.with_end(kept).switched(is_on, path) }
-  shared = Patch { flower: Flower(6, :ink, rods), orbit: path, travel: trip }
+  var travel = Travel { time, returns }
+  if end is some(kept) { travel = travel.with_end(kept).switched(is_on, path) }
+  shared = Patch { flower: Flower(6, :ink, rods), orbit: path, travel }
   code = code_of(shared)
   expect patch_of(code) == shared
   for length in 0..code.size { expect patch_of(code[..length]) is none }
