@@ -95,10 +95,10 @@ pub fn sounding() -> List<Text> {
 
 pub fn heard_tone() -> Tone {
   for call in reverse Speaker.send.calls {
-    if call.args.command is :tone(tone) { return tone }
+    if call.args.command is :route(route) and route.is_still() { return route.tones[0] }
   }
 
-  panic("the speaker has been sent no tone")
+  panic("the speaker has been sent no still orbit's tone")
 }
 
 // One attribute of each match, where the matches are all of one parent's children of their tag.

@@ -11,6 +11,8 @@ pub data Route { tones: List<Tone> = [Tone.silence()], pitches: List<Pitch> = []
   where (tones.size == 1 or tones.size == last_stop + 1)
     and (pitches.is_empty() or pitches.size == tones.size)
 
+pub fn Route.still(take tone: Tone) -> Route { Route { tones: [tone] } }
+
 pub fn Route.is_silent(self) -> Bool { @tones.all(tone => tone.is_silent()) }
 
 pub fn Route.is_still(self) -> Bool { @tones.size == 1 }

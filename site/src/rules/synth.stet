@@ -32,7 +32,6 @@ pub type Command =
   | release(Note)
   | set_off(Note)
   | park(Note, Stop)
-  | tone(Tone)
   | route(Route)
   | envelope(Envelope)
   | travel(Travel)
@@ -141,7 +140,6 @@ fn Synth.obey(edit self, take command: Command) {
     }
     :set_off(note) => @send_on(note, Trip())
     :park(note, stop) => @send_on(note, Trip.parked_at(stop))
-    :tone(tone) => @next_route = Route { tones: [tone] }
     :route(route) => @next_route = route
     :envelope(envelope) => @envelope = envelope
     :travel(settings) if settings.is_on =>
@@ -370,7 +368,7 @@ pub fn one_color_makes_only_zeros(
   prove repeats_after(wave.colors, 1)
   spec size = block.size
   spec longest = 2 * synth.fade.length + size
-  synth.obey(:tone(Tone.of(with_body(harmonics(wave, melt), body))))
+  synth.obey(:route(Route.still(Tone.of(with_body(harmonics(wave, melt), body)))))
   for done in 0..blocks_before {
     invariant synth.is_hushed()
       and block.size == size

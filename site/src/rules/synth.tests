@@ -17,9 +17,11 @@ const dot = Rod { color: :ruby, radius: 90, distance: 500 }
 
 fn square() -> Wave { Wave.of([:ruby, :cobalt]) }
 
+fn still_tone(tone: Tone) -> Command { :route(Route.still(tone)) }
+
 fn playing(wave: Wave, note: Note) -> Synth {
   var synth = Synth(F64(rate))
-  synth.obey(:tone(Tone.of(harmonics(wave, 0))))
+  synth.obey(still_tone(Tone.of(harmonics(wave, 0))))
   synth.obey(:press(note))
   synth
 }
@@ -76,7 +78,7 @@ test "every note sounds at its own pitch, whatever the sample rate" {
   var hertz = 8.175_799  // The C that's five octaves below middle C.
   for note in 0..=127 {
     var synth = Synth(F64(sample_rate))
-    synth.obey(:tone(tone))
+    synth.obey(still_tone(tone))
     synth.obey(:press(note))
     _ = synth.listen(30)
     heard = cycles_per_sample(synth.listen(if note < 36 { 800 } else { 100 })) * F64(sample_rate)
@@ -129,7 +131,7 @@ test "Body leaves the overtones of even a very tall wave as they were, to three 
   )
   (note, hertz) = each((45, 110), (69, 440))
   [without, full] = [0, 100].map(body => {
-    var synth = ready([:tone(Tone.of(with_body(bare, body))), :press(note)])
+    var synth = ready([still_tone(Tone.of(with_body(bare, body))), :press(note)])
     synth.steady_sound()
   }) else panic("there are two")
 
@@ -157,7 +159,7 @@ test "a note is nothing but its own harmonics, even when the next would only jus
   // The 32nd harmonic of 440 Hz is 14,080 Hz, which is just over half of this rate.
   sample_rate = 28_000
   var synth = Synth(F64(sample_rate))
-  synth.obey_all([:tone(Tone.of(harmonics(spike(), 0))), :press(a4)])
+  synth.obey_all([still_tone(Tone.of(harmonics(spike(), 0))), :press(a4)])
   _ = synth.listen(30)
   samples = synth.listen(100)[..sample_rate / 10]
   for hertz in 40..14_000 by 40 {
@@ -179,8 +181,8 @@ test "the sound passes through each color's height, in the order that they're cr
 test "a held note takes the newest tone within a fiftieth of a second" {
   var synth = playing(square(), a4)
   _ = synth.listen(1)
-  synth.obey(:tone(Tone.of(harmonics(square(), 50))))
-  synth.obey(:tone(Tone.silence()))
+  synth.obey(still_tone(Tone.of(harmonics(square(), 50))))
+  synth.obey(still_tone(Tone.silence()))
   _ = synth.listen(21)
   expect synth.listen(10).all(sample => sample == 0.0)
 }
@@ -188,14 +190,14 @@ test "a held note takes the newest tone within a fiftieth of a second" {
 test "a key that's held through a silence sounds again with the next tone" {
   var synth = playing(Wave.of([:ruby]), a4)
   expect synth.listen(500).all(sample => sample == 0.0)
-  synth.obey(:tone(Tone.of(harmonics(square(), 0))))
+  synth.obey(still_tone(Tone.of(harmonics(square(), 0))))
   expect loudness_at(synth.steady_sound(), 440).is_near(0.2 * 4.0 / pi, 0.0001)
 }
 
 test "the lowest and highest notes end, at either end of each slider and of the sample rates" {
   var synth = Synth(each(3_000.0, 768_000.0))
   synth.obey(:envelope(Shaping { attack: each(0, 100), release: each(0, 100) }.envelope()))
-  synth.obey(:tone(Tone.of(harmonics(square(), 0))))
+  synth.obey(still_tone(Tone.of(harmonics(square(), 0))))
   synth.obey_all([:press(0), :press(127), :release(0), :release(127)])
 
   // The longest release is just over three seconds.
@@ -206,9 +208,9 @@ test "the lowest and highest notes end, at either end of each slider and of the 
 
 test "turning the wave upside down doesn't click" {
   var synth = playing(square(), 45)
-  synth.obey(:tone(Tone.of(harmonics(square(), 100))))
+  synth.obey(still_tone(Tone.of(harmonics(square(), 100))))
   var samples = synth.listen(48)
-  synth.obey(:tone(Tone.of(harmonics(Wave.of([:cobalt, :ruby]), 100))))
+  synth.obey(still_tone(Tone.of(harmonics(Wave.of([:cobalt, :ruby]), 100))))
   samples.append(synth.listen(30))
   for i in 1..samples.size { expect (samples[i] - samples[i - 1]).abs() < 0.01 }
 }
@@ -287,7 +289,7 @@ test "the harmonics that a note is said to play are those that are heard" {
   sample_rate = each(6_000, 16_000, 44_100, 48_000)
   all = harmonics(spike(), 0)
   var synth = Synth(F64(sample_rate))
-  synth.obey_all([:tone(Tone.of(all)), :press(note)])
+  synth.obey_all([still_tone(Tone.of(all)), :press(note)])
   _ = synth.listen(30)
   samples = synth.listen(100)[..sample_rate / 10]
   played = played_by(note, all, F64(sample_rate))
@@ -333,7 +335,7 @@ test "a note at a stop makes just the samples that a still orbit there does" {
   route = lotus_route(end, start: start, body: body)
   for stop in 0..=last_stop {
     var parked = ready([:route(route), timed(5, returns: true)])
-    var still = ready([:tone(lotus_tone(stop_between(start, end, stop), body: body))])
+    var still = ready([still_tone(lotus_tone(stop_between(start, end, stop), body: body))])
     parked.obey_all([:press(a4), :park(a4, stop)])
     still.obey(:press(a4))
     expect parked.listen(30) == still.listen(30)
@@ -345,7 +347,7 @@ test "between two stops, a note fades evenly from one's wave to the other's" {
   var synth = ready([:route(route), timed(16)])
   synth.obey(:press(a4))
   stills = route.tones.map(tone => {
-    var still = ready([:tone(tone)])
+    var still = ready([still_tone(tone)])
     still.obey(:press(a4))
     still.listen(200)
   })
@@ -479,7 +481,7 @@ test "whatever happens between blocks of any size, each table is ready when it's
   for (move, note, samples, is_still) in moves {
     synth.obey(move.command(if note < 64 { 33 } else { note }))
     match is_still {
-      some(true) => synth.obey(:tone(turning_route().tones[0]))
+      some(true) => synth.obey(still_tone(turning_route().tones[0]))
       some(false) => synth.obey(:route(turning_route()))
       none => {}
     }

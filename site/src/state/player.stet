@@ -8,7 +8,6 @@ import ./absence
 import ./keys
 import ./mixer { Levels }
 import ./speaker { Speaker }
-import ./stops
 import ./studio
 import ./voice
 
@@ -113,18 +112,11 @@ fn send_setting(command: Command) {
   Speaker.send(command)
 }
 
-task send_tone {
-  run while @has_played and not studio.travels
-  restart on voice.harmonics
-
-  send_setting(:tone(voice.tone))
-}
-
 task send_route {
-  run while @has_played and studio.travels
-  restart on stops.latest
+  run while @has_played
+  restart on voice.route
 
-  if stops.latest is some(survey) { send_setting(:route(survey.route)) }
+  if voice.route is some(route) { send_setting(:route(route)) }
 }
 
 task send_travel {

@@ -87,10 +87,8 @@ fn post(command: Command) {
     if @audio is none { start_audio() } else { @was_struck_again = true }
   }
 
-  // Only the newest tone matters, and each one is large.
-  if command is :tone(_) | :route(_) {
-    @outbox.retain(waiting => waiting is not :tone(_) | :route(_))
-  }
+  // Only the newest route matters, and each one is large.
+  if command is :route(_) { @outbox.retain(waiting => waiting is not :route(_)) }
 
   @outbox.push(command)
   wake()

@@ -1,8 +1,8 @@
-// The sound that follows from the patch. The charts go by these, and so does the speaker unless
-// Travel is on.
+// The sound that follows from the patch, as the charts show it and as the speaker plays it.
 import ../rules/body { with_body }
 import ../rules/note { Note }
 import ../rules/orbit { Orbit }
+import ../rules/route { Route }
 import ../rules/spectrum
 import ../rules/tone { Tone }
 import ../rules/travel { Stop }
@@ -25,6 +25,9 @@ pub live orbit = orbit_at(@stop)
 pub live wave = Wave.traced(studio.flower, @orbit)
 pub live harmonics = with_body(spectrum.harmonics(@wave, studio.shaping.melt), studio.shaping.body)
 pub live tone = Tone.of(@harmonics)
+
+// What the keys play. With Travel on, it's none until the stops have first been found.
+pub live route: Route? = if studio.travels { stops.latest?.route } else { Route.still(@tone) }
 
 pub live keys_are_silent =
   @wave.is_silent() and (not studio.travels or (stops.latest?.route.is_silent() else false))
