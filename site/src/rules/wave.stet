@@ -147,7 +147,16 @@ pub proof fn only_whole_cycles_match(wave: Wave, shift: Size) {
 pub fn Wave.laps_per_second(self, pitch: F64) -> F64 {
   claim if 0.0 <= pitch <= 20_000.0 { (result * F64(@cycles_per_lap()) - pitch).abs() <= 1e-9 }
 
-  pitch / F64(@cycles_per_lap())
+  lap_rate(pitch, @cycles_per_lap())
+}
+
+// The same for a lap of which only the count of cycles is known, as at one of Travel's stops.
+pub fn lap_rate(pitch: F64, cycles_per_lap: Int) -> F64 {
+  claim if 0.0 <= pitch <= 20_000.0 and cycles_per_lap >= 1 {
+    (result * F64(cycles_per_lap) - pitch).abs() <= 1e-9
+  }
+
+  pitch / F64(cycles_per_lap)
 }
 
 // A stretch of one color. Its ends are shares of the lap.

@@ -2,6 +2,7 @@
 import math { tau }
 import ../rules/note { Note, pitch }
 import ../rules/travel { Stop }
+import ../rules/wave { lap_rate }
 import ./keys
 import ./player
 import ./speaker { Speaker }
@@ -70,7 +71,7 @@ fn advance(seconds: F64) {
 
 fn laps_per_second(note: Note) -> F64 {
   survey = stops.latest else return voice.wave.laps_per_second(pitch(note))
-  pitch(note) / F64(survey.cycles[stop_of(note)])
+  lap_rate(pitch(note), survey.cycles[stop_of(note)])
 }
 
 // After the last note the orbit finishes its breath, so that a fading note doesn't change abruptly.
