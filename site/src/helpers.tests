@@ -2,10 +2,11 @@
 import math { pi }
 import test_tabs { BoundingBox, BrowserTab, css, open_tab, wait }
 import ./measure { strength_in }
+import ./rules/command { Command }
 import ./rules/link
 import ./rules/note { Note, note_name }
 import ./rules/patch { Patch }
-import ./rules/synth { Command, Synth }
+import ./rules/synth { Synth }
 import ./rules/tone { Tone }
 import ./rules/travel { Stop }
 import ./state/mixer { Levels }

@@ -1,6 +1,6 @@
 // Which notes are down, and what is holding each one. A note sounds until its last holder lets go.
+import ./command { Command, is_left_on }
 import ./note { Note }
-import ./synth { Command, is_left_on }
 
 pub type Holder = computer_key(Text) | pointer(Int) | tap | audition | tune | latch(Note)
 

@@ -1,6 +1,6 @@
 // The last thing before the loudspeaker. It turns the sound down for as long as it would go beyond
 // full scale, and otherwise leaves it exactly as it is. This runs on the browser's audio thread.
-import ./synth { SampleRate }
+import ./sampling { SampleRate }
 
 // Both ears are turned down together, and their samples take turns in a block.
 pub const ears = 2

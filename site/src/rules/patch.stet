@@ -1,9 +1,9 @@
 // Everything that makes up one sound.
 import json { Json }
+import ./command { Envelope }
 import ./flower { Flower }
 import ./orbit { Orbit }
 import ./spectrum { Percent }
-import ./synth { Envelope }
 import ./travel { Stop, Terminus, Travel, stop_between }
 
 // With Travel on, the orbit is its Start.

@@ -1,13 +1,18 @@
 // Makes the sound, a sample at a time. This runs on the browser's audio thread.
+import ./bend { bent }
 import ./body { with_body }
+import ./command { Command, Envelope, is_left_on }
 import ./geometry { nearest }
 import ./note { Note, pitch }
 import ./route { Route }
-import ./spectrum { Harmonic, Percent, harmonics }
+import ./sampling { SampleRate, octaves_above }
+import ./spectrum { Percent, harmonics }
 import ./tone { Tone, blend }
-import ./travel { Stop, Travel }
+import ./travel { Stop }
 import ./trip { Pace, Place, Trip }
 import ./wave { Wave, repeats_after }
+
+part proofs/synth
 
 // A new tone fades in over this many seconds, which is too short to notice and too long to click.
 const crossfade = 0.01
@@ -19,37 +24,6 @@ const shortest_note = 0.06
 const inaudible = 0.001
 
 const note_volume = 0.2
-
-// In samples a second. These are the limits of Web Audio.
-pub type SampleRate = F64 where 3_000.0 <= it <= 768_000.0
-
-// In seconds.
-pub data Envelope { attack: F64 = 0.01, release: F64 = 0.3 }
-
-// A press sets a note off too, so `set_off` is for one that's already down.
-pub type Command =
-  | press(Note)
-  | release(Note)
-  | set_off(Note)
-  | park(Note, Stop)
-  | route(Route)
-  | envelope(Envelope)
-  | travel(Travel)
-
-// Whether a note is left on: the last command that names it decides.
-pub spec fn is_left_on(note: Note, was_on: Bool, commands: [Command]) -> Bool {
-  claim if not commands.has(:release(note)) { result == (was_on or commands.has(:press(note))) }
-  claim if not commands.has(:press(note)) {
-    result == (was_on and not commands.has(:release(note)))
-  }
-
-  last = commands.last() else return was_on
-  match last {
-    :press(named) if named == note => true
-    :release(named) if named == note => false
-    else => is_left_on(note, was_on, commands[..commands.size - 1])
-  }
-}
 
 type Share = F64 where 0.0 <= it <= 1.0
 
@@ -247,7 +221,7 @@ pub fn Synth.fill(edit self, edit block: [F32]) {
     voice.add_to(edit block, @fade, @envelope, @pace, @sample_rate)
   }
 
-  for edit sample in block { sample = limited(sample) }
+  for edit sample in block { sample = bent(sample) }
   @fade.left = max(@fade.left - block.size, 0)
   @voices.retain(voice => voice.is_rising() or voice.level > inaudible)
 }
@@ -325,58 +299,8 @@ fn Voice.height(self, fade: Fade, octaves: Int, samples_on: Size) -> F64 {
   blend(height, behind, F64(@wake.left) / F64(fade.length))
 }
 
-// How many whole octaves there are from a note up to half the sample rate.
-fn octaves_above(note: Note, rate: SampleRate) -> Int {
-  (0.5 * rate / pitch(note)).log2().floor().to_int_clamped()
-}
-
-// Those of a tone's harmonics that a note has room for.
-pub fn played_by(note: Note, all: [Harmonic], rate: SampleRate) -> [Harmonic] {
-  octaves = octaves_above(note, rate)
-  all[..if octaves < 0 { 0 } else { min(1 << octaves, all.size) }]
-}
-
 fn Fade.height_at(self, place: Place, phase: F64, octaves: Int, samples_on: Size) -> F64 {
   height = @to.height_at(place, phase, octaves)
   if samples_on >= @left { return height }
   blend(height, @from.height_at(place, phase, octaves), F64(@left - samples_on) / F64(@length))
-}
-
-// Leaves ordinary playing alone, and bends the peaks of a large chord so that they don't clip.
-fn limited(sample: F32) -> F32 {
-  knee: F32 = 0.6
-  over = sample.abs() - knee
-  if over <= 0.0 { return sample }
-  (knee + (1.0 - knee) * over / (over + 1.0 - knee)).copysign(sample)
-}
-
-// Whatever it was playing, and whichever keys are down, a synthesizer that's given the tone of a
-// lap within one color makes only zeros, once two fades and a block have gone by. This is here for
-// its claim, and the page doesn't call it.
-pub fn one_color_makes_only_zeros(
-  take synth: Synth,
-  wave: Wave,
-  melt: Percent,
-  body: Percent,
-  take block: List<F32>,
-  blocks_before: Size,
-) -> List<F32> {
-  require wave.colors.all(crossed => crossed == wave.colors[0])
-  require blocks_before * block.size >= 2 * synth.fade.length + block.size
-  claim result.size == old block.size and every sample in result { sample == 0.0 }
-
-  prove repeats_after(wave.colors, 1)
-  spec size = block.size
-  spec longest = 2 * synth.fade.length + size
-  synth.obey(:route(Route.still(Tone.of(with_body(harmonics(wave, melt), body)))))
-  for done in 0..blocks_before {
-    invariant synth.is_hushed()
-      and block.size == size
-      and synth.lag(size) <= max(longest - done * size, 0)
-
-    synth.fill(edit block)
-  }
-
-  synth.fill(edit block)
-  block
 }

@@ -5,9 +5,10 @@ import ./gallery
 import ./orbit { Orbit }
 import ./patch { Shaping }
 import ./rod { Rod }
-import ./spectrum { bars, harmonics }
+import ./sampling { played_by }
+import ./spectrum { Harmonic, bars, harmonics }
 import ./survey { Plan, Survey }
-import ./travel { last_stop, stop_between }
+import ./travel { Travel, last_stop, stop_between }
 import ./trip { stop_length }
 import ./wave { Wave }
 

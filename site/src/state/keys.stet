@@ -1,7 +1,7 @@
 // The notes that are down. Only `change` can change them, so the speaker always hears of it.
+import ../rules/command { is_left_on }
 import ../rules/held { Held, changes }
 import ../rules/note { Note }
-import ../rules/synth { is_left_on }
 import ./speaker { Speaker }
 
 pub var down = Held()

@@ -1,9 +1,9 @@
 // What starts and stops the notes, and the voice that they're played in.
+import ../rules/command { Command }
 import ../rules/held { Held, Holder }
 import ../rules/note { Note }
 import ../rules/piano
 import ../rules/spectrum { Percent }
-import ../rules/synth { Command }
 import ./absence
 import ./keys
 import ./mixer { Levels }

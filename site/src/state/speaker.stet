@@ -1,10 +1,12 @@
 // The way out to the loudspeaker. It's a port, so that a page test can hear what's sent.
 import browser
 import sound
+import ../rules/command { Command }
 import ../rules/held { without_let_go }
 import ../rules/limiter { Limiter, ears }
 import ../rules/note { Note }
-import ../rules/synth { Command, SampleRate, Synth }
+import ../rules/sampling { SampleRate }
+import ../rules/synth { Synth }
 import ../rules/travel { Stop }
 import ./mixer { Levels, Mixer }
 

@@ -1,8 +1,8 @@
 // The controls above the keys.
 import icons { Icon }
 import ../rules/note { Note, note_name, pitch }
+import ../rules/sampling { played_by }
 import ../rules/spectrum { Harmonic, drowning_overtone }
-import ../rules/synth { played_by }
 import ../rules/wave { Wave }
 import ../state/player
 import ../state/speaker { Trouble }
