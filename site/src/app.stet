@@ -28,7 +28,8 @@ with Speaker = BrowserSpeaker {}
 claim never uses Speaker.send except [keys.changed_aloud, player.send_setting]
 
 // No flower is swapped for another, other than by the code that looks after the shelf.
-claim never uses studio.change except [keepsakes.replace_own]
+claim never uses studio.replace_flower except [keepsakes.replace_own]
+claim never uses studio.step except [keepsakes.step]
 
 view Page() {
   <div

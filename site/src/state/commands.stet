@@ -1,8 +1,8 @@
 // The page's keyboard shortcuts.
 import widgets/shortcuts { Command }
 import ./hands
+import ./keepsakes
 import ./player
-import ./studio
 import ./tune
 
 pub type Action = octave_down | octave_up | hold | tune | stop | undo | redo
@@ -39,8 +39,8 @@ pub fn run(action: Action) {
     :hold => player.toggle_hold()
     :tune => tune.toggle()
     :stop | :undo | :redo if hands.is_dragging => hands.cancel()
-    :undo => studio.step_back()
-    :redo => studio.step_forward()
+    :undo => keepsakes.step(:back)
+    :redo => keepsakes.step(:forward)
     :stop => {
       tune.stop()
       player.release_all()

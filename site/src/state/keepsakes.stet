@@ -10,7 +10,7 @@ import ../rules/orbit { Orbit }
 import ../rules/patch { Patch }
 import ../rules/travel { Travel }
 import ../rules/wildflower { petal_distance, wildflower }
-import ./studio
+import ./studio { Direction }
 
 pub data Keepsake is Json { key number: Int, patch: Patch }
 
@@ -21,6 +21,9 @@ data Surprises is Json { seeds: List<Int> = [] }
 
 live surprises = storage.slot("surprises", Surprises {}, shows_notice: false)
 
+// The flower that's on the slice, as it was when it was discarded from the shelf.
+var discarded: Patch? = load_discarded()
+
 pub live all = @saved.value
 pub live needs_room = @saved.has_failed
 
@@ -29,8 +32,8 @@ fn is_on_shelf(patch: Patch) -> Bool {
 }
 
 pub fn keep(patch: Patch) {
-  if studio.is_discarded(patch) { studio.set_discarded(none) }
-  studio.with_all_room(() => {
+  if is_discarded(patch) { set_discarded(none) }
+  with_all_room(() => {
     @saved.change(it => {
       if it.any(kept => kept.patch == patch) { return }
       it.push(Keepsake { number: (it.last()?.number else 0) + 1, patch })
@@ -44,7 +47,7 @@ pub action discard(keepsake: Keepsake) {
   overlap if running
 
   @saved.change(it => it.retain(kept => kept != keepsake))
-  if link.is_same(keepsake.patch, studio.patch) { studio.set_discarded(studio.patch) }
+  if link.is_same(keepsake.patch, studio.patch) { set_discarded(studio.patch) }
   if await toasts.show_with_button("No. {keepsake.number} is off the shelf.", "Put it back") {
     keep(keepsake.patch)
   }
@@ -65,7 +68,7 @@ pub fn try_surprise() {
 // Someone who follows a link hasn't asked to give up even their orbit or their sound.
 pub fn try_link(shared: Patch) {
   own = studio.patch
-  needs_no_keeping = link.is_same(own, shared) or is_on_shelf(own) or studio.is_discarded(own)
+  needs_no_keeping = link.is_same(own, shared) or is_on_shelf(own) or is_discarded(own)
   replace_own(shared, shelves_own: not needs_no_keeping)
 }
 
@@ -75,7 +78,7 @@ fn has_kept_glass() -> Bool {
 
 // Whether the player made the glass that's on the slice, and hasn't given it up.
 fn has_wanted_glass() -> Bool {
-  is_handmade(studio.flower) and (has_kept_glass() or not studio.has_discarded_glass())
+  is_handmade(studio.flower) and (has_kept_glass() or not has_discarded_glass())
 }
 
 fn is_handmade(flower: Flower) -> Bool {
@@ -105,5 +108,56 @@ fn replace_own(patch: Patch, shelves_own: Bool) {
     toasts.show("The flower that was here is now on the shelf.")
   }
 
-  studio.change(patch)
+  studio.replace_flower(patch)
+  note_arrival()
+}
+
+// Undo and Redo come this way, since they can swap flowers too.
+pub fn step(direction: Direction) {
+  if studio.step(direction) { note_arrival() }
+}
+
+// A discard lasts until another flower takes its place.
+fn note_arrival() {
+  if @discarded is not none and not is_discarded(studio.patch) { set_discarded(none) }
+}
+
+fn is_discarded(patch: Patch) -> Bool {
+  @discarded is some(discarded) and link.is_same(discarded, patch)
+}
+
+fn has_discarded_glass() -> Bool {
+  @discarded is some(discarded) and discarded.flower.has_same_glass(studio.flower)
+}
+
+fn set_discarded(patch: Patch?) {
+  @discarded = patch
+  save_discarded(for_new_tabs: studio.is_latest())
+}
+
+// A discard is saved beside the patch: for this tab, and for new ones if they'd start with that
+// patch. It isn't a slot, which would take room in a full browser even when nothing is discarded.
+fn save_discarded(for_new_tabs: Bool) {
+  code = @discarded.map(link.code_of)
+  _ = Storage.set(:session, "discarded", code)
+  if for_new_tabs { _ = Storage.set(:local, "discarded", code) }
+}
+
+// Just opening a tab leaves what's saved for new ones alone, since that may be another tab's.
+task save_discarded_with_patch {
+  restart on studio.changes_saved
+
+  save_discarded(for_new_tabs: studio.changes_saved > 0)
+}
+
+fn load_discarded() -> Patch? {
+  link.patch_of(try Storage.get(if studio.is_new_tab { :local } else { :session }, "discarded"))
+}
+
+// In a full browser, the room that a discard made is for the shelf first.
+fn with_all_room(save: fn()) {
+  code = Storage.get(:local, "discarded")
+  _ = Storage.set(:local, "discarded", none)
+  save()
+  _ = Storage.set(:local, "discarded", code)
 }

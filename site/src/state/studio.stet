@@ -4,7 +4,6 @@ import storage
 import extra/undo { History }
 import ../rules/flower { Flower }
 import ../rules/gallery
-import ../rules/link
 import ../rules/orbit { Orbit }
 import ../rules/patch { Patch, Shaping }
 import ../rules/travel { Terminus, Time }
@@ -16,13 +15,16 @@ live own = storage.slot("patch", @latest.value, area: :session, shows_notice: fa
 
 pub var patch: Patch = @own.value
 
+// A tab is new if it had no patch of its own when the page loaded.
+pub var is_new_tab = @own.found is none
+
+// How many times this tab's patch has become the one that a new tab starts with.
+pub var changes_saved = 0
+
 // `arrival` goes up when one flower replaces another, so that Undo can tell that from an edit.
 data Version { patch: Patch, arrival: Int = 0 }
 
 var settled = Version { patch: @patch }
-
-// The flower that's here, as it was when it was discarded from the shelf.
-var discarded: Patch? = load_discarded()
 
 // It forgets nothing, since an arrow key on a slider can make a thousand steps in half a minute.
 var history = History<Version>.new(max_steps: Size.largest())
@@ -42,58 +44,18 @@ pub live can_redo = @patch == @settled.patch and @history.can_redo()
 
 // This doesn't wait for a step to be settled, since the page may be closed first.
 task save {
-  restart on @patch, @discarded
+  restart on @patch
 
   if @patch != @own.value {
     @latest.set(@patch)
-    pass_on_discarded()
+    @changes_saved += 1
   }
 
   @own.set(@patch)
-  _ = Storage.set(:session, "discarded", @discarded.map(link.code_of))
 }
 
-fn load_discarded() -> Patch? {
-  code = if @own.found is none {
-    Storage.get(:local, "discarded")
-  } else {
-    Storage.get(:session, "discarded")
-  }
-
-  link.patch_of(try code)
-}
-
-// A new tab that starts with a discarded flower has to know that. This isn't a slot, which would
-// take room in a full browser even when nothing is discarded.
-fn pass_on_discarded() {
-  _ = Storage.set(:local, "discarded", @discarded.map(link.code_of))
-}
-
-// In a full browser, the room that a discard made is for the shelf first.
-pub fn with_all_room(save: fn()) {
-  code = Storage.get(:local, "discarded")
-  _ = Storage.set(:local, "discarded", none)
-  save()
-  _ = Storage.set(:local, "discarded", code)
-}
-
-pub fn set_discarded(patch: Patch?) {
-  @discarded = patch
-  if @patch == @latest.value { pass_on_discarded() }
-}
-
-pub fn is_discarded(patch: Patch) -> Bool {
-  @discarded is some(discarded) and link.is_same(discarded, patch)
-}
-
-pub fn has_discarded_glass() -> Bool {
-  @discarded is some(discarded) and discarded.flower.has_same_glass(@flower)
-}
-
-// A discard lasts until another flower takes its place.
-fn note_arrival() {
-  if @discarded is not none and not is_discarded(@patch) { set_discarded(none) }
-}
+// Whether a new tab would start with this one's patch.
+pub fn is_latest() -> Bool { @patch == @latest.value }
 
 pub fn adjust_flower<R: Owned>(adjust: pure fn(edit Flower) -> R) -> R {
   adjust(edit @patch.flower)
@@ -116,16 +78,13 @@ pub fn settle() {
 // Takes back the adjustments that haven't been settled.
 pub fn revert() { @patch = @settled.patch }
 
-// Puts another flower in this one's place, as a step of its own.
-pub fn change(patch: Patch) {
+// Puts another flower in this one's place, with its orbit and sound, as a step of its own.
+pub fn replace_flower(patch: Patch) {
   settle()
-  if patch != @patch {
-    @patch = patch
-    settle()
-    @settled.arrival += 1
-  }
-
-  note_arrival()
+  if patch == @patch { return }
+  @patch = patch
+  settle()
+  @settled.arrival += 1
 }
 
 pub fn change_flower(make_change: pure fn(edit Flower)) {
@@ -154,18 +113,17 @@ pub fn switch_return(returns: Bool) {
 
 pub fn choose(terminus: Terminus) { @last_chosen = terminus }
 
-pub fn step_back() {
-  settle()
-  left = @settled.arrival
-  @history.undo(edit @settled)
-  revert()
-  if @settled.arrival != left { note_arrival() }
-}
+pub type Direction = back | forward
 
-pub fn step_forward() {
+// Undoes or redoes a step. Returns whether that put another flower on the slice.
+pub fn step(direction: Direction) -> Bool {
   settle()
   left = @settled.arrival
-  @history.redo(edit @settled)
+  match direction {
+    :back => @history.undo(edit @settled)
+    :forward => @history.redo(edit @settled)
+  }
+
   revert()
-  if @settled.arrival != left { note_arrival() }
+  @settled.arrival != left
 }
