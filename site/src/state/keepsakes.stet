@@ -1,5 +1,13 @@
 // The flowers that the player has put on the shelf, which this browser remembers. Undo goes with
 // the tab, so a flower of theirs is put there before another takes its place.
+//
+// Flowers are compared in three ways, each looser than the last:
+// - `==` asks whether it's the very patch that's on the shelf. The shelf's marks go by this, so
+//   Keep has to as well, or it might not turn into Discard.
+// - `link.is_same` ignores the rods' ids. It's for a patch that may have been through a link's
+//   code, which renumbers them: one that was shared, or a discarded one after a reload.
+// - `has_same_glass` ignores the orbit and the sound too. It's for trying another flower, which
+//   gives those up.
 import json { Json }
 import storage
 import widgets/toasts
@@ -27,10 +35,6 @@ var discarded: Patch? = load_discarded()
 pub live all = @saved.value
 pub live needs_room = @saved.has_failed
 
-fn is_on_shelf(patch: Patch) -> Bool {
-  gallery.exhibits.any(exhibit => exhibit.patch == patch) or @all.any(kept => kept.patch == patch)
-}
-
 pub fn keep(patch: Patch) {
   if is_discarded(patch) { set_discarded(none) }
   with_all_room(() => {
@@ -43,18 +47,25 @@ pub fn keep(patch: Patch) {
 
 pub fn show_newest() { Window.scroll("shelf", 1_000_000, 0) }
 
-pub action discard(keepsake: Keepsake) {
-  overlap if running
+// Whether some glass needs keeping. Only `unkept` is shelved when the player tries another flower.
+type Standing = kept | discarded | ready_made | unkept
 
-  @saved.change(it => it.retain(kept => kept != keepsake))
-  if link.is_same(keepsake.patch, studio.patch) { set_discarded(studio.patch) }
-  if await toasts.show_with_button("No. {keepsake.number} is off the shelf.", "Put it back") {
-    keep(keepsake.patch)
-  }
+// The first that fits is the answer.
+fn standing_of(glass: Flower) -> Standing {
+  if @all.any(kept => kept.patch.flower.has_same_glass(glass)) { return :kept }
+  if @discarded is some(gone) and gone.flower.has_same_glass(glass) { return :discarded }
+  if is_ready_made(glass) { :ready_made } else { :unkept }
+}
+
+// It has no rods, or is from the gallery or Surprise.
+fn is_ready_made(glass: Flower) -> Bool {
+  glass.layers.is_empty()
+    or gallery.exhibits.any(exhibit => exhibit.patch.flower.has_same_glass(glass))
+    or @surprises.value.seeds.last_where(seed => wildflower(seed).has_same_glass(glass)) is not none
 }
 
 pub fn try_patch(patch: Patch) {
-  replace_own(patch, shelves_own: not has_kept_glass() and has_wanted_glass())
+  replace_own(patch, shelves_own: standing_of(studio.flower) == :unkept)
 }
 
 pub fn try_surprise() {
@@ -68,23 +79,12 @@ pub fn try_surprise() {
 // Someone who follows a link hasn't asked to give up even their orbit or their sound.
 pub fn try_link(shared: Patch) {
   own = studio.patch
-  needs_no_keeping = link.is_same(own, shared) or is_on_shelf(own) or is_discarded(own)
+  needs_no_keeping = link.is_same(own, shared)
+    or gallery.exhibits.any(exhibit => exhibit.patch == own)
+    or @all.any(kept => kept.patch == own)
+    or is_discarded(own)
+
   replace_own(shared, shelves_own: not needs_no_keeping)
-}
-
-fn has_kept_glass() -> Bool {
-  @all.any(kept => kept.patch.flower.has_same_glass(studio.flower))
-}
-
-// Whether the player made the glass that's on the slice, and hasn't given it up.
-fn has_wanted_glass() -> Bool {
-  is_handmade(studio.flower) and (has_kept_glass() or not has_discarded_glass())
-}
-
-fn is_handmade(flower: Flower) -> Bool {
-  not flower.layers.is_empty()
-    and not gallery.exhibits.any(exhibit => exhibit.patch.flower.has_same_glass(flower))
-    and @surprises.value.seeds.last_where(seed => wildflower(seed).has_same_glass(flower)) is none
 }
 
 fn replace_own(patch: Patch, shelves_own: Bool) {
@@ -95,7 +95,9 @@ fn replace_own(patch: Patch, shelves_own: Bool) {
     @saved.change(_ => {})
   }
 
-  if @saved.has_failed and has_wanted_glass() {
+  // Even kept glass could be lost from such a shelf, so any that the player made and wants stays.
+  glass = studio.flower
+  if @saved.has_failed and standing_of(glass) != :discarded and not is_ready_made(glass) {
     toasts.show(
       "This browser couldn't save the shelf, so your flower stays here. To make room, press the bin beside another flower on the shelf. Or Clear this one.",
       kind: :warning,
@@ -117,6 +119,16 @@ pub fn step(direction: Direction) {
   if studio.step(direction) { note_arrival() }
 }
 
+pub action discard(keepsake: Keepsake) {
+  overlap if running
+
+  @saved.change(it => it.retain(kept => kept != keepsake))
+  if link.is_same(keepsake.patch, studio.patch) { set_discarded(studio.patch) }
+  if await toasts.show_with_button("No. {keepsake.number} is off the shelf.", "Put it back") {
+    keep(keepsake.patch)
+  }
+}
+
 // A discard lasts until another flower takes its place.
 fn note_arrival() {
   if @discarded is not none and not is_discarded(studio.patch) { set_discarded(none) }
@@ -124,10 +136,6 @@ fn note_arrival() {
 
 fn is_discarded(patch: Patch) -> Bool {
   @discarded is some(discarded) and link.is_same(discarded, patch)
-}
-
-fn has_discarded_glass() -> Bool {
-  @discarded is some(discarded) and discarded.flower.has_same_glass(studio.flower)
 }
 
 fn set_discarded(patch: Patch?) {
