@@ -1,6 +1,7 @@
 // The way out to the loudspeaker. It's a port, so that a page test can hear what's sent.
 import browser
 import sound
+import worker { Kept }
 import ../rules/command { Command }
 import ../rules/held { without_let_go }
 import ../rules/limiter { Limiter, ears }
@@ -31,32 +32,37 @@ pub BrowserSpeaker is Speaker {
 
 pub type Trouble = no_web_audio | no_audio_thread | not_loaded | refused
 
-// Why this browser can't make the sound at all.
-var lasting_trouble: Trouble? = none
+// A browser allows sound only after a click or a key press, so it's `off` until the first note.
+// That begins `loading` the audio thread's script, which ends in `playing` or `failed`. After a
+// failure, the next note loads it again. A sound that's `playing` or `impossible` stays so.
+type Sound = off | loading(Attempt) | failed | playing(AudioContext, Mixer) | impossible(Trouble)
 
-// It won't for now, as during a call. Commands still go through, or a key that's let go meanwhile
-// would be stuck when the sound came back.
-var is_refused = false
-
-// The audio thread's script has failed to load, or is overdue.
-var is_cut_off = false
-
-pub live trouble: Trouble? = if @lasting_trouble is not none {
-  @lasting_trouble
-} else if @is_cut_off {
-  :not_loaded
-} else if @is_refused {
-  :refused
-} else {
-  none
+// A context that has failed to load the script won't try again, so each attempt has its own.
+data Attempt {
+  context: AudioContext,
+  is_retry: Bool,
+  is_overdue: Bool = false,
+  was_struck_again: Bool = false,  // Another note has been struck since it began.
 }
 
-// A browser allows sound only after a click or a key press, so this is made for the first note. One
-// that has failed to load the script won't try again, so the next note makes another.
-var audio: AudioContext? = none
+var state = Sound.off
 
-// Whether another note has been struck since it was made.
-var was_struck_again = false
+// Whether it's loading or playing, the browser may refuse to run it, as during a call. Commands
+// still go through, or a key that's let go meanwhile would be stuck when the sound came back.
+var is_refused = false
+
+pub live trouble: Trouble? = match @state {
+  :impossible(reason) => reason
+  :failed => :not_loaded
+  :loading(attempt) if attempt.is_retry or attempt.is_overdue => :not_loaded
+  else => if @is_refused { :refused } else { none }
+}
+
+live audio: AudioContext? = match @state {
+  :loading(attempt) => attempt.context
+  :playing(context, _) => context
+  else => none
+}
 
 // Until the first note, this is only the usual one.
 pub var sample_rate: SampleRate = 48_000.0
@@ -64,16 +70,15 @@ pub var sample_rate: SampleRate = 48_000.0
 // The commands that the audio thread hasn't been given yet.
 var outbox: List<Command> = []
 
+var wanted_levels = Levels {}
+
 // What the audio thread last said, and whether to ask it again.
 var reported_stops = Map<Note, Stop>()
 var wants_stops = false
 
-var mixing: Mixer? = none
-var wanted_levels = Levels {}
-
 fn set_levels(levels: Levels) {
   @wanted_levels = levels
-  if @mixing is some(mixing) { mixing.set(levels) }
+  if @state is :playing(_, mixer) { mixer.set(levels) }
 }
 
 // It answers with the last report, which is a frame old if it's asked in each.
@@ -83,44 +88,95 @@ fn ask_for_stops() -> Map<Note, Stop> {
 }
 
 fn post(command: Command) {
-  if not window.supports("AudioContext") { @lasting_trouble = :no_web_audio }
-  if @lasting_trouble is not none { return }
-  if command is :press(_) {
-    if @audio is none { start_audio() } else { @was_struck_again = true }
-  }
+  if command is :press(_) { want_sound() }
+  if @state is :impossible(_) { return }
 
   // Only the newest route matters, and each one is large.
   if command is :route(_) { @outbox.retain(waiting => waiting is not :route(_)) }
-
   @outbox.push(command)
   wake()
 }
 
-fn start_audio() {
-  @outbox = without_let_go(@outbox)
-  @audio = AudioContext()
-  @was_struck_again = false
+fn want_sound() {
+  match @state {
+    :off => begin_attempt(is_retry: false)
+    :failed => begin_attempt(is_retry: true)
+    :loading(attempt) => @state = :loading(Attempt { ..attempt, was_struck_again: true })
+    :playing(_, _) | :impossible(_) => {}
+  }
 }
 
-// The connection may have come back for a note that was struck while this one was failing.
-action abandon(context: AudioContext) {
+fn begin_attempt(is_retry: Bool) {
+  if not window.supports("AudioContext") {
+    @state = :impossible(:no_web_audio)
+    return
+  }
+
+  @outbox = without_let_go(@outbox)
+  context = AudioContext()
+  @sample_rate = context.sample_rate
+  @state = if context.supports("audioWorklet") {
+    :loading(Attempt { context, is_retry })
+  } else {
+    :impossible(:no_audio_thread)
+  }
+}
+
+task time_attempt {
+  run while @state is :loading(_)
+  restart on @audio
+
+  await sleep(longest_load)
+  if edit @state is :loading(attempt) { attempt.is_overdue = true }
+}
+
+// The synthesizer and the limiter last only as long as this runs.
+task run_audio {
+  restart on @audio
+
+  context = @audio else return
+  rate = @sample_rate
+  var (source, synth) =
+    await sound.keep(context, () => Synth(rate), Synth.fill) else return fail_attempt(context)
+
+  (outlet, _limiter) = await sound.keep(context, () => Limiter(rate), Limiter.fill, channels: ears)
+    else return fail_attempt(context)
+
+  start_playing(context, source, outlet)
+  await deliver(edit synth)
+}
+
+// The connection may have come back for a note that was struck while this attempt was failing.
+action fail_attempt(context: AudioContext) {
   overlap if running
 
-  @is_cut_off = true
-  @audio = none
-  if @was_struck_again {
-    start_audio()
+  tries_again = @state is :loading(attempt) and attempt.was_struck_again
+  @state = :failed
+  if tries_again {
+    want_sound()
     wake()
   }
 
   await context.close() catch _ {}
 }
 
-task watch_loading {
-  run while @audio is not none and @mixing is none
+// After a long wait, it's too late for the notes that have been let go.
+fn start_playing(context: AudioContext, source: AudioNode, outlet: AudioNode) {
+  if @state is :loading(attempt) and attempt.is_overdue { @outbox = without_let_go(@outbox) }
+  outlet.connect(context.destination)
+  @state = :playing(context, Mixer(context, source, outlet, @wanted_levels))
+}
 
-  await sleep(longest_load)
-  @is_cut_off = true
+fn deliver(edit synth: Kept<Synth>) {
+  loop {
+    await until not @outbox.is_empty() or @wants_stops
+    @wants_stops = false
+    commands = replace(edit @outbox, [])
+    @reported_stops = await synth.run((edit it) => {
+      it.obey_all(commands)
+      it.stops()
+    })
+  }
 }
 
 // A phone allows sound only once a finger has lifted, and suspends it again after a call.
@@ -136,37 +192,4 @@ action wake() {
   }
 
   @is_refused = false
-}
-
-task deliver {
-  restart on @audio
-
-  context = @audio else return
-  if not context.supports("audioWorklet") {
-    @lasting_trouble = :no_audio_thread
-    return
-  }
-
-  began = Clock.monotonic()
-  rate = context.sample_rate
-  @sample_rate = rate
-  var (node, synth) =
-    await sound.keep(context, () => Synth(rate), Synth.fill) else return abandon(context)
-
-  (outlet, _limiter) = await sound.keep(context, () => Limiter(rate), Limiter.fill, channels: ears)
-    else return abandon(context)
-
-  if Clock.monotonic() - began >= longest_load { @outbox = without_let_go(@outbox) }
-  @is_cut_off = false
-  outlet.connect(context.destination)
-  @mixing = Mixer(context, node, outlet, @wanted_levels)
-  loop {
-    await until not @outbox.is_empty() or @wants_stops
-    @wants_stops = false
-    commands = replace(edit @outbox, [])
-    @reported_stops = await synth.run((edit it) => {
-      it.obey_all(commands)
-      it.stops()
-    })
-  }
 }
