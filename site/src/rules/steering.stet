@@ -41,7 +41,7 @@ pub type Drag { grip: Grip, place: Point }
 
 pub fn Drag.new(orbit: Orbit, grip: Grip) -> Drag { Drag { grip, place: grip.place(orbit) } }
 
-pub fn Drag.follow(edit self, orbit: Orbit, shift: Point) -> Orbit {
+fn Drag.follow(edit self, orbit: Orbit, shift: Point) -> Orbit {
   @place += shift
   match @grip {
     :body => orbit.moved_to(snapped(@place))
@@ -57,14 +57,35 @@ pub fn Pinch.new(start: Orbit) -> Pinch {
   Pinch { start, place: start.center(), radius: F64(start.radius) }
 }
 
-// Only `shift` moves the orbit. So one that began a hair off center doesn't snap, and it stops
-// growing before the rim would push it inward.
-pub fn Pinch.follow(edit self, orbit: Orbit, shift: Point, scale: F64) -> Orbit {
+// Only `shift` moves the orbit, and only `scale` sizes it.
+fn Pinch.follow(edit self, orbit: Orbit, shift: Point, scale: F64) -> Orbit {
   @place += shift
   @radius = (@radius * scale).clamp(F64(smallest_radius), F64(largest_radius))
-  target = if snapped(@start.center()) == @start.center() { snapped(@place) } else { @place }
-  room_there = orbit.resized(smallest_radius).moved_to(target).room_to_grow()
-  orbit.resized(min(nearest(@radius), max(@start.room_to_grow(), room_there))).moved_to(target)
+  radius = min(nearest(@radius), @radius_limit())
+  orbit.resized(radius).moved_to(@target())
+}
+
+// An orbit that began a hair off center doesn't snap, since the fingers haven't moved it there.
+fn Pinch.target(self) -> Point {
+  began_a_hair_off = snapped(@start.center()) != @start.center()
+  if began_a_hair_off { @place } else { snapped(@place) }
+}
+
+// It stops growing before the rim would push it inward. But it keeps the room that it had at the
+// start, so one that's carried to the rim stops there and doesn't shrink.
+fn Pinch.radius_limit(self) -> Int {
+  room_at_target = Orbit { radius: smallest_radius }.moved_to(@target()).room_to_grow()
+  max(room_at_target, @start.room_to_grow())
+}
+
+// What one finger or two are doing to the orbit.
+pub type Gesture = drag(Drag) | pinch(Pinch)
+
+pub fn Gesture.follow(edit self, orbit: Orbit, shift: Point, scale: F64) -> Orbit {
+  match edit self {
+    :drag(drag) => drag.follow(orbit, shift)
+    :pinch(pinch) => pinch.follow(orbit, shift, scale)
+  }
 }
 
 // It grows only as far as the rim. If it were pushed inward, it would run away from the hand.

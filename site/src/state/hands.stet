@@ -2,7 +2,7 @@
 import extra/gestures
 import ../rules/geometry { Point, nearest, rim }
 import ../rules/orbit { Orbit }
-import ../rules/steering { Drag, Pinch, grip_at, rod_moved_to, rod_nudged, snapped }
+import ../rules/steering { Drag, Gesture, Pinch, grip_at, rod_moved_to, rod_nudged, snapped }
 import ./absence
 import ./bench
 import ./player
@@ -12,16 +12,15 @@ import ./studio
 const mouse_reach = 12.0
 const finger_reach = 22.0
 
-// A rod's `place` is where the hand would have the copy that it picked up.
-type Carried = orbit(Drag) | pinch(Pinch) | rod(id: Int, place: Point)
+// A press on the orbit is a `landing` until it begins to drag, or a second finger joins it. A rod's
+// `place` is where the hand would have the copy that it picked up.
+type Carried = landing(Landing) | orbit(Gesture) | rod(id: Int, place: Point)
+
+// `finger` is where it is now, and `before` is the orbit as it was before the finger landed.
+data Landing { drag: Drag, finger: PointerEvent, before: Orbit }
 
 var pointers = gestures.Pointers.new()
 var carried: Carried? = none
-
-// A first finger that hasn't begun to drag, and the orbit as it was before that landed.
-data Landing { finger: PointerEvent, orbit: Orbit }
-
-var landing: Landing? = none
 
 pub live is_dragging = @carried is not none
 
@@ -36,12 +35,8 @@ pub fn press(event: PointerEvent) {
   @pointers.press(event)
   if @pointers.count() > 1 { return add_finger(event) }
   studio.settle()
-  reach = if event.touch { finger_reach } else { mouse_reach }
   match bench.tool {
-    :orbit => {
-      @landing = Landing { finger: event, orbit: studio.orbit }
-      pick_up_orbit(point_of(event), reach * units_per_pixel(event))
-    }
+    :orbit => pick_up_orbit(event)
     :add_rods => add_rod(point_of(event))
     :edit_rods => pick_up_rod(point_of(event))
   }
@@ -49,8 +44,8 @@ pub fn press(event: PointerEvent) {
 
 // A second finger makes it a pinch, whatever the first was holding.
 fn add_finger(event: PointerEvent) {
-  if @landing.take() is some(first) {
-    studio.adjust_orbit(first.orbit)
+  if @carried is some(:landing(first)) {
+    studio.adjust_orbit(first.before)
 
     // It lands again where it is now, or its wobble would count as part of the pinch.
     @pointers = gestures.Pointers.new()
@@ -58,14 +53,18 @@ fn add_finger(event: PointerEvent) {
     @pointers.press(event)
   }
 
-  if @carried is some(:orbit(_) | :pinch(_)) { @carried = :pinch(Pinch(studio.orbit)) }
+  if holds_orbit() { @carried = :orbit(:pinch(Pinch(studio.orbit))) }
 }
 
+fn holds_orbit() -> Bool { @carried is some(:landing(_) | :orbit(_)) }
+
 // A press that's away from the orbit brings it there.
-fn pick_up_orbit(point: Point, reach: F64) {
-  grip = grip_at(studio.orbit, point, reach)
-  if grip is none { studio.adjust_orbit(studio.orbit.moved_to(snapped(point))) }
-  @carried = :orbit(Drag(studio.orbit, grip else :body))
+fn pick_up_orbit(finger: PointerEvent) {
+  (before, point) = (studio.orbit, point_of(finger))
+  reach = if finger.touch { finger_reach } else { mouse_reach }
+  grip = grip_at(before, point, reach * units_per_pixel(finger))
+  if grip is none { studio.adjust_orbit(before.moved_to(snapped(point))) }
+  @carried = :landing(Landing { drag: Drag(studio.orbit, grip else :body), finger, before })
   player.audition()
 }
 
@@ -96,28 +95,25 @@ pub fn move(event: PointerEvent) {
 }
 
 fn carry(event: PointerEvent) {
-  motion = @pointers.move(event) else {
-    if edit @landing is some(first) and first.finger.id == event.id { first.finger = event }
-    return
-  }
-
-  @landing = none
+  motion = @pointers.move(event) else return note_wobble(event)
   shift = Point { x: motion.dx, y: motion.dy } * units_per_pixel(event)
   match @carried else return {
-    :orbit(drag) => carry_orbit(drag, shift)
-    :pinch(pinch) => pinch_orbit(pinch, shift, motion.scale)
+    :landing(landing) => carry_orbit(:drag(landing.drag), shift, motion.scale)
+    :orbit(gesture) => carry_orbit(gesture, shift, motion.scale)
     :rod(id, place) => carry_rod(id, place + shift)
   }
 }
 
-fn carry_orbit(take drag: Drag, shift: Point) {
-  studio.adjust_orbit(drag.follow(studio.orbit, shift))
-  @carried = :orbit(drag)
+// A move that's too small to begin a drag.
+fn note_wobble(event: PointerEvent) {
+  if edit @carried is some(:landing(landing)) and landing.finger.id == event.id {
+    landing.finger = event
+  }
 }
 
-fn pinch_orbit(take pinch: Pinch, shift: Point, scale: F64) {
-  studio.adjust_orbit(pinch.follow(studio.orbit, shift, scale))
-  @carried = :pinch(pinch)
+fn carry_orbit(take gesture: Gesture, shift: Point, scale: F64) {
+  studio.adjust_orbit(gesture.follow(studio.orbit, shift, scale))
+  @carried = :orbit(gesture)
 }
 
 fn carry_rod(id: Int, place: Point) {
@@ -141,12 +137,11 @@ pub fn cancel() {
 fn let_go() {
   @pointers = gestures.Pointers.new()
   @carried = none
-  @landing = none
   studio.settle()
   player.release(:audition)
 }
 
-task watch_focus {
+task let_go_on_leaving {
   run while @is_dragging
 
   await absence.wait_for_leaving()
@@ -157,7 +152,7 @@ task watch_focus {
 task watch_ends {
   restart on studio.travels, studio.chosen
 
-  if @carried is some(:orbit(_) | :pinch(_)) { let_go() }
+  if holds_orbit() { let_go() }
 }
 
 // Neither the wheel nor a run of arrow keys says when it's done, so a pause ends the step.

@@ -99,7 +99,7 @@ fn lift_hands() {
   keys.change((edit it) => it.release_where(holder => holder is :computer_key(_) | :pointer(_)))
 }
 
-task watch_focus {
+task lift_hands_on_leaving {
   loop {
     await absence.wait_for_leaving()
     lift_hands()

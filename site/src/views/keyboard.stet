@@ -30,7 +30,7 @@ task watch_width {
   }
 }
 
-task watch_focus {
+task forget_fingers_on_leaving {
   run while not @fingers.is_empty()
 
   await absence.wait_for_leaving()
