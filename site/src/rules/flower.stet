@@ -80,8 +80,6 @@ pub fn Flower.set_rod(edit self, id: Int, rod: Rod) {
 }
 
 pub fn Flower.remove(edit self, id: Int) {
-  claim every layer in @layers { layer.id != id }
-  claim every layer in old @layers { layer.id == id or @layers.has(layer) }
   claim @layers == (old @layers).filter(layer => layer.id != id)
   claim @repeats == old @repeats and @ground == old @ground
 

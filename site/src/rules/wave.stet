@@ -56,10 +56,6 @@ pub fn Wave.traced(flower: Flower, orbit: Orbit) -> Wave {
     repeats_after(result.colors, readings_per_wedge) and result.cycle_length <= readings_per_wedge
   }
 
-  claim if orbit.is_centered() and orbit.is_round() {
-    result.is_silent() or result.cycles_per_lap() >= flower.repeats
-  }
-
   // The bars then allow only multiples of the flower's repeats.
   claim if orbit.is_centered() and orbit.is_round() {
     result.is_silent() or result.cycles_per_lap() % flower.repeats == 0
